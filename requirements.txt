@@ -1,0 +1,1 @@
+# src/lengths.py uses only Python's standard library.
