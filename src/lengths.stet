@@ -36,3 +36,7 @@ pub port Lengths {
   // inches, it's written in millimeters.
   show(span: Span, unit: Unit, rounding: Rounding) readonly -> Text
 }
+
+pub fn Measurement.span(self) -> Span { Span { low: @low, high: @high } }
+
+pub fn Span.contains(self, other: Span) -> Bool { @low <= other.low and other.high <= @high }

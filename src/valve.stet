@@ -1,0 +1,106 @@
+// What the gauges say about a valve's gap, and which shims would put it in tolerance.
+//
+// The gap and the shim share a fixed space, so a shim that's thinner by some amount leaves a gap
+// that's wider by the same amount.
+import ./lengths { Length, Measurement, Mm, Span }
+
+// `label` is the thickness as the mechanic wrote it, which is how he'll recognize the shim.
+pub data Shim { thickness: Measurement, label: Text = "" }
+
+pub data Valve {
+  name: Text = "",
+  clearance: Measurement,
+  shim: Shim,
+  go: List<Measurement>,     // the gauges that went into the gap
+  no_go: List<Measurement>,  // and those that didn't
+}
+
+pub type Gap =
+  | between(Measurement)  // in the unit of the thickest gauge that went in
+  | nothing_went_in       // The shim may be holding the valve open, by any amount.
+  | everything_went_in
+  | contradictory
+
+spec fn is_in(length: Mm, low: Mm, high: Mm) -> Bool { low <= length <= high }
+
+// Whether a gap of this width would agree with every gauge that was tried.
+pub spec fn Valve.could_have(self, width: Mm) -> Bool {
+  (every gauge in @go { gauge.low <= width }) and every gauge in @no_go { width <= gauge.high }
+}
+
+pub fn Valve.gap(self) -> Gap {
+  // The range has exactly the widths that agree with the gauges.
+  claim if result is :between(gap) {
+    every width: Mm { @could_have(width) == is_in(width, gap.low, gap.high) }
+  }
+
+  // There's a range unless a kind of gauge is missing, or one went in where one as thin didn't.
+  claim (result is :between(_))
+    == (@go.size > 0 and @no_go.size > 0 and every went in @go {
+      every stuck in @no_go { went.low < stuck.high }
+    })
+
+  thickest = @go.max_by(gauge => gauge.low) else return :nothing_went_in
+  thinnest = @no_go.min_by(gauge => gauge.high) else return :everything_went_in
+  if thickest.low >= thinnest.high { return :contradictory }
+  :between(Measurement { low: thickest.low, high: thinnest.high, unit: thickest.unit })
+}
+
+// Whether the valve can be left alone. Doubt about its shim's thickness doesn't matter then, since
+// the gap was measured with that very shim.
+pub fn Valve.is_in_tolerance(self) -> Bool {
+  claim result
+    == (@gap() is :between(_) and every width: Mm {
+      if @could_have(width) { is_in(width, @clearance.low, @clearance.high) }
+    })
+
+  :between(gap) = @gap() else return false
+  prove @could_have(gap.low) and @could_have(gap.high)
+  @clearance.span().contains(gap.span())
+}
+
+// The range that another shim's thickness has to lie in. It's none if the measurements leave more
+// doubt than the clearance has room for.
+pub fn Valve.needs(self) -> Span? {
+  :between(gap) = @gap() else return none
+  low = gap.high + @shim.thickness.high - @clearance.high
+  high = gap.low + @shim.thickness.low - @clearance.low
+  if low <= high { Span { low, high } } else { none }
+}
+
+// Whether another shim can go in place of the valve's own.
+pub fn Valve.accepts(self, thickness: Span) -> Bool {
+  // The new gap is in tolerance, whatever the old gap and the two shims really measure.
+  claim every width: Mm {
+    every removed: Mm {
+      every fitted: Mm {
+        if result
+            and @could_have(width)
+            and is_in(removed, @shim.thickness.low, @shim.thickness.high)
+            and is_in(fitted, thickness.low, thickness.high) {
+          @clearance.low <= width + removed - fitted <= @clearance.high
+        }
+      }
+    }
+  }
+
+  // A shim is only refused if the tightest or the loosest gap that it could leave is out of
+  // tolerance.
+  claim result
+    == (@gap() is :between(gap)
+      and gap.low + @shim.thickness.low - thickness.high >= @clearance.low
+      and gap.high + @shim.thickness.high - thickness.low <= @clearance.high)
+
+  @needs() is some(needed) and needed.contains(thickness)
+}
+
+// The range of gaps that another shim could leave.
+pub fn Valve.gap_with(self, thickness: Span) -> Span? {
+  claim if @accepts(thickness) { result is some(after) and @clearance.span().contains(after) }
+
+  :between(gap) = @gap() else return none
+  Span {
+    low: gap.low + @shim.thickness.low - thickness.high,
+    high: gap.high + @shim.thickness.high - thickness.low,
+  }
+}
