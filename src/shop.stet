@@ -1,0 +1,64 @@
+// The shims that can be bought.
+import ./lengths { Length, Mm, Span, Unit }
+
+// Shims that are sold in even steps, from `thinnest` up to at most `thickest`. Each is within
+// `error` of the size that's marked on it.
+pub data Sizes {
+  thinnest: Length,
+  thickest: Length,
+  step: Length,
+  error: Length = 0,
+  unit: Unit = :mm,
+} where error < thinnest <= thickest, step > 0
+
+// What's taken to be on sale if the sheet doesn't say.
+pub const usual_sizes = Sizes { thinnest: 0.05, thickest: 1000, step: 0.05 }
+
+pub data NewShim { size: Length, error: Length = 0, unit: Unit = :mm }
+
+pub fn NewShim.thickness(self) -> Span { Span { low: @size - @error, high: @size + @error } }
+
+pub spec fn Sizes.has(self, shim: NewShim) -> Bool {
+  @thinnest <= shim.size <= @thickest
+    and (shim.size.units - @thinnest.units) % @step.units == 0
+    and shim.error == @error
+    and shim.unit == @unit
+}
+
+pub spec fn is_sold(shop: [Sizes], shim: NewShim) -> Bool {
+  any sizes in shop { sizes.has(shim) }
+}
+
+// How far a size is from the middle of a range, doubled so that it's exact.
+fn off_center(size: Length, needed: Span) -> Mm { (size * 2 - needed.low - needed.high).abs() }
+
+// The shim that's nearest to the middle of `needed`, if it's sure to lie inside.
+fn Sizes.best_within(self, needed: Span) -> NewShim? {
+  claim if result is some(shim) { @has(shim) and needed.contains(shim.thickness()) }
+  claim every shim: NewShim {
+    if @has(shim) and needed.contains(shim.thickness()) { result is not none }
+  }
+
+  last = (@thickest - @thinnest).units / @step.units
+  middle = (needed.low + needed.high).units / 2
+  below = (middle - @thinnest.units).floor_div(@step.units).clamp(0, last)
+  thinner = @thinnest + @step * below
+  thicker = @thinnest + @step * min(below + 1, last)
+  size = if off_center(thicker, needed) < off_center(thinner, needed) { thicker } else { thinner }
+
+  shim = NewShim { size, error: @error, unit: @unit }
+  if needed.contains(shim.thickness()) { shim } else { none }
+}
+
+// Chooses a shim that's sure to lie in `needed`, as near to its middle as the shop allows. A tie
+// goes to the thinner one, since a tight valve does more harm than a loose one.
+pub fn best_within(shop: [Sizes], needed: Span) -> NewShim? {
+  claim if result is some(shim) { is_sold(shop, shim) and needed.contains(shim.thickness()) }
+  claim every shim: NewShim {
+    if is_sold(shop, shim) and needed.contains(shim.thickness()) { result is not none }
+  }
+
+  shop
+    .filter_map(sizes => sizes.best_within(needed))
+    .min_by(shim => (off_center(shim.size, needed), shim.size))
+}
