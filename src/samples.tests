@@ -1,5 +1,7 @@
 // Short ways for tests to make their inputs.
+import ./job { Job }
 import ./lengths { Length, Measurement }
+import ./shop { Sizes }
 import ./valve { Shim, Valve }
 
 pub fn exactly(length: Length) -> Measurement { Measurement { low: length, high: length } }
@@ -11,5 +13,14 @@ pub fn measured(shim: Length, go: Length, no_go: Length) -> Valve {
     shim: Shim { thickness: exactly(shim) },
     go: [exactly(go)],
     no_go: [exactly(no_go)],
+  }
+}
+
+// Sizes from 2.00 to 3.00 mm are on sale, in steps of 0.05.
+pub fn job_of(take valves: List<Valve>, spares: [Length] = []) -> Job {
+  Job {
+    valves,
+    spares: spares.map(thickness => Shim { thickness: exactly(thickness) }),
+    shop: [Sizes { thinnest: 2, thickest: 3, step: 0.05 }],
   }
 }

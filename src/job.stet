@@ -1,0 +1,97 @@
+// All that the mechanic entered, what can be done at each valve, and what makes one plan better
+// than another.
+import ./matching { Offer }
+import ./shop { NewShim, Sizes }
+import ./valve { Shim, Valve }
+
+// With any more, the cost of an unsolved valve wouldn't fit in the u32 that the matching takes.
+pub const max_valves = 65_534
+
+// Every physical shim has a number. Those in the engine have their valves' numbers, and the spares
+// come after them.
+pub data Job { valves: List<Valve>, spares: List<Shim>, shop: List<Sizes> }
+  where valves.size <= max_valves
+
+pub fn Job.shim_count(self) -> Size { @valves.size + @spares.size }
+
+pub fn Job.shim(self, number: Size) -> read Shim {
+  require number < @shim_count()
+
+  if number < @valves.size { @valves[number].shim } else { @spares[number - @valves.size] }
+}
+
+pub type Choice =
+  | keep         // The gap is in tolerance as it is.
+  | reuse(Size)  // Fit a spare, or a shim from another valve.
+  | buy(NewShim)
+  | unsolved  // The shim stays, though the gap isn't known to be in tolerance.
+
+// The number of the shim that a valve ends up with, unless it's a new one.
+pub fn Choice.shim(self, valve: Size) -> Size? {
+  match self {
+    :keep | :unsolved => valve
+    :reuse(shim) => shim
+    :buy(_) => none
+  }
+}
+
+pub spec fn Job.allows(self, at: Int, choice: Choice) -> Bool {
+  0 <= at < @valves.size and match choice {
+    :keep => @valves[at].is_in_tolerance()
+    :unsolved => not @valves[at].is_in_tolerance()
+    :reuse(shim) =>
+      shim != at and shim < @shim_count() and @valves[at].accepts(@shim(shim).thickness.span())
+    :buy(shim) => shop.is_sold(@shop, shim) and @valves[at].accepts(shim.thickness())
+  }
+}
+
+// Everything that can be done at one valve. Purchases all count the same, so only the best is
+// listed.
+pub fn Job.choices(self, at: Size) -> List<Choice> {
+  require at < @valves.size
+  claim every choice in result { @allows(at, choice) }
+  claim every choice: Choice {
+    if @allows(at, choice) {
+      if choice is :buy(_) { result.any(listed => listed is :buy(_)) } else { result.has(choice) }
+    }
+  }
+
+  valve = @valves[at]
+  var choices: List<Choice> = [if valve.is_in_tolerance() { :keep } else { :unsolved }]
+  needed = valve.needs() else return choices
+  for shim in 0..@shim_count() {
+    if shim != at and needed.contains(@shim(shim).thickness.span()) { choices.push(:reuse(shim)) }
+  }
+
+  if shop.best_within(@shop, needed) is some(shim) { choices.push(:buy(shim)) }
+  choices
+}
+
+// One purchase costs more than disturbing every valve, and one unsolved valve costs more than
+// buying a shim for every valve. So the cheapest plan is the one with the best Score.
+pub fn Job.cost(self, choice: Choice) -> u32 {
+  count = @valves.size
+  match choice {
+    :keep => 0
+    :reuse(_) => 1
+    :buy(_) => u32(count + 2)
+    :unsolved => u32((count + 1) * (count + 1))
+  }
+}
+
+pub fn Job.offers(self, at: Size, choices: [Choice]) -> List<Offer> {
+  choices.map(choice => Offer { shim: choice.shim(at), cost: @cost(choice) })
+}
+
+// Scores compare by their fields, in order, and the lower one is better.
+pub data Score { unsolved: Int, purchases: Int, disturbed: Int }
+
+Score is Ordered
+
+pub fn score(choices: [Choice]) -> Score {
+  Score {
+    unsolved: choices.count(choice => choice is :unsolved),
+    purchases: choices.count(choice => choice is :buy(_)),
+    disturbed: choices.count(choice => choice is :reuse(_) | :buy(_)),
+  }
+}
