@@ -1,0 +1,50 @@
+import ./model
+import ./samples { job_of, measured }
+import ./shop { NewShim }
+
+test "a tight valve and a loose one trade shims" {
+  expect Plan(job_of([measured(2.75, 0.05, 0.08), measured(2.68, 0.2, 0.23)])).choices
+    == [:reuse(1), :reuse(0)]
+}
+
+test "a good valve is disturbed to save a purchase, and for nothing less" {
+  valves = [measured(2.75, 0.05, 0.08), measured(2.7, 0.15, 0.18)]
+  expect Plan(job_of(valves)).choices == [:reuse(1), :reuse(0)]
+  expect Plan(job_of(valves, [2.65])).choices == [:reuse(2), :keep]
+}
+
+test "one spare serves only one of two valves that it fits" {
+  tight = measured(2.75, 0.05, 0.08)
+  choices = Plan(job_of([tight, tight], [2.65])).choices
+  expect choices.has(:reuse(2)) and choices.has(:buy(NewShim { size: 2.65 }))
+}
+
+test "an unsolved valve keeps its shim, even if another valve could use it" {
+  expect Plan(job_of([measured(2.75, 0.05, 0.08), measured(2.65, 0.15, 0.13)])).choices
+    == [:buy(NewShim { size: 2.65 }), :unsolved]
+}
+
+test "a spare goes to the valve that the shop can't serve" {
+  expect Plan(job_of([measured(2.75, 0.05, 0.08), measured(2.72, 0.05, 0.14)], [2.665])).choices
+    == [:buy(NewShim { size: 2.65 }), :reuse(2)]
+}
+
+test "a long chain of swaps beats one purchase" {
+  // Each valve could take the next one's shim, and only the first has to change.
+  var valves = List.filled_by(12, at => measured(2.9 - model.hundredths(5 * at), 0.1, 0.15))
+  valves[0] = measured(2.9, 0.05, 0.15)
+  expect Plan(job_of(valves, [2.3])).score() == Score { unsolved: 0, purchases: 0, disturbed: 12 }
+}
+
+test "the check sees a shim that's in two valves" {
+  expect shares_a_shim([:keep, :reuse(0)]) and shares_a_shim([:reuse(1), :unsolved])
+  expect shares_a_shim([:reuse(2), :reuse(2)]) and not shares_a_shim([:reuse(1), :reuse(0)])
+}
+
+test "no plan that the model tries is better, and its best is as good" {
+  for seed in 0..1500 {
+    garage = model.random_garage(u64(seed), seed % 7)
+    Score { unsolved, purchases, disturbed } = Plan(garage.job()).score()
+    expect (unsolved, purchases, disturbed) == garage.best_score()
+  }
+}
