@@ -37,3 +37,29 @@ pub fn cheapest(offers: [List<Offer>], shim_count: Size) -> List<Size> {
 
   picks
 }
+
+// Finds a price for each shim at which no valve would prefer another of its offers. If `picks` is
+// the cheapest matching, such prices exist, and the shims that it leaves over stay free.
+pub fn prices(offers: [List<Offer>], picks: [Size], shim_count: Size) -> List<Size> {
+  var prices = List.filled(shim_count, Size(0))
+
+  // This is Bellman-Ford. A rise is passed along at most one chain of all the valves.
+  for _ in 0..offers.size {
+    var has_risen = false
+    for valve, own_offers in offers {
+      picked = own_offers[picks[valve]]
+      paid = Int(picked.cost) + if picked.shim is some(shim) { prices[shim] } else { 0 }
+      for offer in own_offers {
+        shim = offer.shim else continue
+        if prices[shim] + offer.cost < paid {
+          prices[shim] = paid - offer.cost
+          has_risen = true
+        }
+      }
+    }
+
+    if not has_risen { break }
+  }
+
+  prices
+}

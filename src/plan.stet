@@ -1,6 +1,13 @@
 // What to do at each valve. The matching proposes a plan, and it's checked here before anyone sees
 // it.
-import ./job { Choice, Job, Score }
+//
+// The check that it's the best plan uses a price for each shim. Suppose that each valve paid for
+// the shim that it ends up with, on top of its choice's cost. If no valve could then do better by
+// itself, and the plan pays for every shim that has a price, no other plan costs less.
+// proofs/best.stet has the argument.
+part proofs/best
+
+import ./job { Choice, Job, Score, score }
 import ./matching
 
 // No physical shim ends up in two valves.
@@ -22,18 +29,31 @@ pub spec fn is_sound(job: Job, choices: [Choice]) -> Bool {
 
 pub type Plan { pub readonly job: Job, pub readonly choices: List<Choice> }
   claim is_sound(@job, @choices)
+  claim every other: List<Choice> {
+    if is_sound(@job, other) { score(@choices) <= score(other) }
+  }
 
 pub fn Plan.new(job: Job) -> Plan {
   claim result.job == job
+
+  // An engine that needs nothing is left alone.
+  claim if job.valves.all(valve => valve.is_in_tolerance()) {
+    every choice in result.choices { choice is :keep }
+  }
 
   offers = List.filled_by(job.valves.size, at => job.offers(at, job.choices(at)))
   picks = matching.cheapest(offers, job.shim_count())
   choices = List.filled_by(job.valves.size, at => job.choices(at)[picks[at]])
   if shares_a_shim(choices) { panic("the matching gives no shim to two valves") }
+
+  prices = matching.prices(offers, picks, job.shim_count())
+  if not prices_support(job, choices, prices) { panic("the matching is the cheapest") }
+  proof supported_is_best(job, choices, prices)
+  proof good_engine_is_left_alone(job, choices)
   Plan { job, choices }
 }
 
-pub fn Plan.score(self) -> Score { job.score(@choices) }
+pub fn Plan.score(self) -> Score { score(@choices) }
 
 fn shares_a_shim(choices: [Choice]) -> Bool {
   claim result == not uses_shims_once(choices)
@@ -43,6 +63,37 @@ fn shares_a_shim(choices: [Choice]) -> Bool {
     for b in 0..a {
       if choices[b].shim(b) == shim { return true }
     }
+  }
+
+  false
+}
+
+fn price(prices: [Size], shim: Size?) -> Size {
+  if shim is some(number) { prices[number] } else { 0 }
+}
+
+fn prices_support(job: Job, choices: [Choice], prices: [Size]) -> Bool {
+  proved require is_sound(job, choices)
+  claim if result { is_supported(job, choices, prices) }
+
+  var total_paid = 0
+  for at, choice in choices {
+    invariant total_paid == rent(prices, choices[..at])
+    invariant every done in 0..at { is_content(job, prices, done, choices[done]) }
+
+    if has_better_choice(job, prices, at, choice) { return false }
+    total_paid += price(prices, choice.shim(at))
+  }
+
+  total_paid == prices.sum()
+}
+
+fn has_better_choice(job: Job, prices: [Size], at: Size, choice: Choice) -> Bool {
+  claim if not result { is_content(job, prices, at, choice) }
+
+  outlay = job.cost(choice) + price(prices, choice.shim(at))
+  for other in job.choices(at) {
+    if job.cost(other) + price(prices, other.shim(at)) < outlay { return true }
   }
 
   false

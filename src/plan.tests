@@ -48,3 +48,17 @@ test "no plan that the model tries is better, and its best is as good" {
     expect (unsolved, purchases, disturbed) == garage.best_score()
   }
 }
+
+test "no prices support a plan that isn't the best" (a: u8, b: u8, c: u8) {
+  job = job_of([measured(2.75, 0.05, 0.08), measured(2.7, 0.15, 0.18)], [2.65])
+  prices: List<Size> = [a % 6, b % 6, c % 6]
+  expect not prices_support(job, [:reuse(1), :reuse(0)], prices)
+  expect not prices_support(job, [:buy(NewShim { size: 2.65 }), :keep], prices)
+  expect not prices_support(job, [:unsolved, :keep], prices)
+}
+
+test "large plans pass their check" {
+  for seed in 0..40 {
+    expect Plan(model.random_garage(u64(seed), 16 + 2 * seed).job()).choices.size == 16 + 2 * seed
+  }
+}
