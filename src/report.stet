@@ -1,0 +1,106 @@
+// Writes a plan out for the mechanic. A gap is shown in its gauge's unit, and a shim in its own.
+import unicode
+import ./job { Job }
+import ./lengths { Lengths, Span }
+import ./plan { Plan }
+import ./shop { NewShim, usual_sizes }
+import ./valve { Valve }
+
+pub fn write(plan: Plan) -> Text {
+  sections = [swap_list(plan), shopping_list(plan), unsolved_list(plan)]
+  sections.filter(section => not section.is_empty()).join("\n")
+}
+
+fn swap_list(plan: Plan) -> Text {
+  var rows = List<List<Text>>(), kept = List<Text>()
+  for at, valve in plan.job.valves {
+    match plan.choices[at] {
+      :keep => kept.push(valve.name)
+      :unsolved => {}
+      :reuse(number) => {
+        shim = plan.job.shim(number)
+        rows.push(swap_row(valve, shim.label, source(plan.job, number), shim.thickness.span()))
+      }
+      :buy(shim) => rows.push(swap_row(valve, size_text(shim), "shop", shim.thickness()))
+    }
+  }
+
+  var text = "Swap list: nothing to swap\n"
+  if not rows.is_empty() {
+    text = "Swap list: {rows.size} of {plan.job.valves.size.with_noun("valve")}\n"
+    rows.insert(0, ["Valve", "Gap now", "Take out", "Put in", "From", "Gap after"])
+    text.add(indented(unicode.format_table(rows, [])))
+  }
+
+  if not kept.is_empty() { text.add("  Leave alone: {kept.join(", ")}\n") }
+  text
+}
+
+fn swap_row(valve: Valve, label: Str, from: Str, thickness: Span) -> List<Text> {
+  after = valve.gap_with(thickness) else panic("a valve that accepts a shim has a known gap")
+  [valve.name, gap_now(valve), valve.shim.label, label, from, gap_text(valve, after)]
+}
+
+fn shopping_list(plan: Plan) -> Text {
+  var buyers = Map<NewShim, List<Text>>()
+  for at, valve in plan.job.valves {
+    if plan.choices[at] is :buy(shim) { buyers.get_or_insert(shim, []).push(valve.name) }
+  }
+
+  if buyers.is_empty() { return "Shopping list: nothing to buy\n" }
+
+  var text = "Shopping list: {plan.score().purchases.with_noun("shim")}\n"
+  for entry in buyers.entry_list().sorted_by(entry => entry.key.size) {
+    text.add("  {entry.value.size} x {size_text(entry.key)} for {entry.value.join(", ")}\n")
+  }
+
+  if plan.job.shop == [usual_sizes] {
+    text.add("  This assumes steps of 0.05mm. Add a shop line to the sheet for other sizes.\n")
+  }
+
+  text
+}
+
+fn unsolved_list(plan: Plan) -> Text {
+  var lines = ""
+  for at, valve in plan.job.valves {
+    if plan.choices[at] is :unsolved { lines.add("  {valve.name}: {why_unsolved(valve)}\n") }
+  }
+
+  if lines.is_empty() { return "" }
+  "NOT SOLVED: {plan.score().unsolved.with_noun("valve")}, left with the same shim\n{lines}"
+}
+
+fn why_unsolved(valve: Valve) -> Text {
+  if valve.gap() is not :between(_) { return "the gauges don't give a range for its gap" }
+  needed = valve.needs()
+    else return "a gap of {gap_now(valve)} with a shim of {valve.shim.label} is too uncertain for any swap"
+
+  if needed.high <= 0 {
+    return "its gap is {gap_now(valve)}, and no shim is thin enough"
+  }
+
+  // A thickness can't be negative.
+  useful = Span { ..needed, low: max(needed.low, 0) }
+  range = Lengths.show(useful, valve.shim.thickness.unit, :inward)
+  "its gap is {gap_now(valve)}, and it needs a shim of {range}, which isn't sold or free"
+}
+
+fn source(job: Job, shim: Size) -> Text {
+  if job.valves.get(shim) is some(valve) { "valve {valve.name}" } else { "spares" }
+}
+
+fn size_text(shim: NewShim) -> Text {
+  Lengths.show(Span { low: shim.size, high: shim.size }, shim.unit, :outward)
+}
+
+fn gap_now(valve: Valve) -> Text { gap_text(valve, known_gap(valve).span()) }
+
+fn gap_text(valve: Valve, gap: Span) -> Text { Lengths.show(gap, known_gap(valve).unit, :outward) }
+
+fn known_gap(valve: Valve) -> lengths.Measurement {
+  :between(gap) = valve.gap() else panic("only a known gap is shown")
+  gap
+}
+
+fn indented(text: Str) -> Text { text.lines().map(line => "  {line}\n").join("") }

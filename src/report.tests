@@ -1,0 +1,64 @@
+import ./sheet
+
+fn report_for(lines: Str) -> Text { write(Plan(sheet.read("clearance c 0.10-0.20mm\n{lines}"))) }
+
+test "the swap list says where each shim comes from, in the units that it was entered in" {
+  expect report_for("""
+    valve a c shim 2.75mm go 0.05mm no-go 0.08mm
+    valve b c shim 2.68mm go 0.008in no-go 0.009in
+    valve c c shim 2.00mm go 0.13mm no-go 0.15mm
+    valve d c shim 2.60mm go 0.05mm no-go 0.08mm
+    spares 0.1+-0.0002in
+    """)
+    == """
+      Swap list: 3 of 4 valves
+        Valve  Gap now        Take out  Put in         From     Gap after
+        a      0.05-0.08mm    2.75mm    2.68mm         valve b  0.12-0.15mm
+        b      0.008-0.009in  2.68mm    2.75mm         valve a  0.0052-0.0063in
+        d      0.05-0.08mm    2.60mm    0.1+-0.0002in  spares   0.10492-0.14508mm
+        Leave alone: c
+
+      Shopping list: nothing to buy
+
+      """
+}
+
+test "the shopping list counts each size, thinnest first" {
+  expect report_for("""
+    valve a c shim 2.75mm go 0.05mm no-go 0.08mm
+    valve b c shim 2.25mm go 0.05mm no-go 0.08mm
+    valve c c shim 2.75mm go 0.05mm no-go 0.08mm
+    """)
+    .ends_with("""
+      Shopping list: 3 shims
+        1 x 2.15mm for b
+        2 x 2.65mm for a, c
+        This assumes steps of 0.05mm. Add a shop line to the sheet for other sizes.
+
+      """)
+}
+
+test "a shop's sizes are given in its own unit" {
+  expect report_for("valve a c shim 2.75mm go 0.05mm no-go 0.08mm\nshop 0.085-0.110in step 0.001in")
+    .ends_with("Shopping list: 1 shim\n  1 x 0.105in for a\n")
+}
+
+test "each unsolved valve has its reason" {
+  expect report_for("""
+    valve a c shim 2.75mm go 0.05mm
+    valve b c shim 2.75mm go 0.25mm no-go 0.40mm
+    valve c c shim 0.05mm go 0.01mm no-go 0.02mm
+    valve d c shim 0.15mm go 0.01mm no-go 0.02mm
+    valve e c shim 0.080in go 0.05mm no-go 0.08mm
+    shop 3.5-4mm step 0.05mm
+    """)
+    .contains("""
+      NOT SOLVED: 5 valves, left with the same shim
+        a: the gauges don't give a range for its gap
+        b: a gap of 0.25-0.40mm with a shim of 2.75mm is too uncertain for any swap
+        c: its gap is 0.01-0.02mm, and no shim is thin enough
+        d: its gap is 0.01-0.02mm, and it needs a shim of 0.00-0.06mm, which isn't sold or free
+        e: its gap is 0.05-0.08mm, and it needs a shim of 0.0753-0.0780in, which isn't sold or free
+
+      """)
+}
