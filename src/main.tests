@@ -2,7 +2,15 @@
 import server/scenarios { CommandResult, run_command, start_command }
 
 const good_sheet = "clearance in 0.1-0.2mm\nvalve a in shim 2.75mm go 0.1mm no-go 0.2mm\n"
-const good_plan = "Swap list: nothing to swap\n  Leave alone: a\n\nShopping list: nothing to buy\n"
+const good_plan = """
+  Swap list: nothing to swap
+    Leave alone: a
+
+  Shopping list: nothing to buy
+
+  Measure again: nothing
+
+  """
 
 fn with_tool(scene: fn()) {
   scenarios.run(main, autostart: false, files: [("sheet", good_sheet)], scene)

@@ -1,13 +1,14 @@
 // Writes a plan out for the mechanic. A gap is shown in its gauge's unit, and a shim in its own.
 import unicode
-import ./job { Job }
-import ./lengths { Lengths, Span }
+import ./job { Job, Score }
+import ./lengths { Lengths, Measurement, Span }
 import ./plan { Plan }
+import ./recheck
 import ./shop { NewShim, usual_sizes }
 import ./valve { Valve }
 
 pub fn write(plan: Plan) -> Text {
-  sections = [swap_list(plan), shopping_list(plan), unsolved_list(plan)]
+  sections = [swap_list(plan), shopping_list(plan), unsolved_list(plan), recheck_list(plan)]
   sections.filter(section => not section.is_empty()).join("\n")
 }
 
@@ -86,6 +87,40 @@ fn why_unsolved(valve: Valve) -> Text {
   "its gap is {gap_now(valve)}, and it needs a shim of {range}, which isn't sold or free"
 }
 
+fn recheck_list(plan: Plan) -> Text {
+  var lines = ""
+  for at, valve in plan.job.valves {
+    if recheck_advice(plan, at) is some(advice) { lines.add("  {valve.name}: {advice}\n") }
+  }
+
+  if lines.is_empty() { return "Measure again: nothing\n" }
+  "Measure again, before you swap or buy:\n{lines}"
+}
+
+fn recheck_advice(plan: Plan, at: Size) -> Text? {
+  match plan.job.valves[at].gap() {
+    :nothing_went_in =>
+      "no gauge went in. If not even the thinnest does, measure with a thinner shim"
+    :everything_went_in => "try thicker gauges until one doesn't go in"
+    :contradictory => "a gauge went in, and one that's no thicker didn't"
+    :between(gap) => {
+      chance = try recheck.best_chance(plan, at)
+      range = Lengths.show(chance.gap, gap.unit, :inward)
+      "a reading within {range} would {gain(plan.score(), chance.score)}"
+    }
+  }
+}
+
+fn gain(before: Score, after: Score) -> Text {
+  if after.unsolved < before.unsolved {
+    "solve {(before.unsolved - after.unsolved).with_noun("more valve")}"
+  } else if after.purchases < before.purchases {
+    "save {(before.purchases - after.purchases).with_noun("purchase")}"
+  } else {
+    "save {(before.disturbed - after.disturbed).with_noun("swap")}"
+  }
+}
+
 fn source(job: Job, shim: Size) -> Text {
   if job.valves.get(shim) is some(valve) { "valve {valve.name}" } else { "spares" }
 }
@@ -98,7 +133,7 @@ fn gap_now(valve: Valve) -> Text { gap_text(valve, known_gap(valve).span()) }
 
 fn gap_text(valve: Valve, gap: Span) -> Text { Lengths.show(gap, known_gap(valve).unit, :outward) }
 
-fn known_gap(valve: Valve) -> lengths.Measurement {
+fn known_gap(valve: Valve) -> Measurement {
   :between(gap) = valve.gap() else panic("only a known gap is shown")
   gap
 }

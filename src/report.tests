@@ -20,6 +20,8 @@ test "the swap list says where each shim comes from, in the units that it was en
 
       Shopping list: nothing to buy
 
+      Measure again: nothing
+
       """
 }
 
@@ -35,12 +37,14 @@ test "the shopping list counts each size, thinnest first" {
         2 x 2.65mm for a, c
         This assumes steps of 0.05mm. Add a shop line to the sheet for other sizes.
 
+      Measure again: nothing
+
       """)
 }
 
 test "a shop's sizes are given in its own unit" {
   expect report_for("valve a c shim 2.75mm go 0.05mm no-go 0.08mm\nshop 0.085-0.110in step 0.001in")
-    .ends_with("Shopping list: 1 shim\n  1 x 0.105in for a\n")
+    .ends_with("Shopping list: 1 shim\n  1 x 0.105in for a\n\nMeasure again: nothing\n")
 }
 
 test "each unsolved valve has its reason" {
@@ -59,6 +63,29 @@ test "each unsolved valve has its reason" {
         c: its gap is 0.01-0.02mm, and no shim is thin enough
         d: its gap is 0.01-0.02mm, and it needs a shim of 0.00-0.06mm, which isn't sold or free
         e: its gap is 0.05-0.08mm, and it needs a shim of 0.0753-0.0780in, which isn't sold or free
+
+      """)
+}
+
+test "each gap that's worth measuring again has its reason" {
+  expect report_for("""
+    valve a c shim 1.25mm no-go 0.05mm
+    valve b c shim 1.50mm go 0.05mm
+    valve c c shim 1.75mm go 0.005in no-go 0.127mm
+    valve d c shim 2.00mm go 0.25mm no-go 0.40mm
+    valve e c shim 2.50mm go 0.003in no-go 0.005in
+    valve f c shim 3.00mm go 0.08mm no-go 0.13mm
+    valve g c shim 3.50mm go 0.13mm no-go 0.15mm
+    spares 2.95mm
+    """)
+    .ends_with("""
+      Measure again, before you swap or buy:
+        a: no gauge went in. If not even the thinnest does, measure with a thinner shim
+        b: try thicker gauges until one doesn't go in
+        c: a gauge went in, and one that's no thicker didn't
+        d: a reading within 0.25-0.35mm would solve 1 more valve
+        e: a reading within 0.004-0.005in would save 1 purchase
+        f: a reading within 0.10-0.13mm would save 1 swap
 
       """)
 }

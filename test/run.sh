@@ -15,6 +15,8 @@ Swap list: 1 of 1 valve
   a      0.002-0.003in  2.75mm    2.65±0.005mm  spares  0.0057-0.0072in
 
 Shopping list: nothing to buy
+
+Measure again: nothing
 END
 
 code=0
