@@ -1,3 +1,4 @@
+import random
 import ./sheet
 
 fn report_for(lines: Str) -> Text { write(Plan(sheet.read("clearance c 0.10-0.20mm\n{lines}"))) }
@@ -88,4 +89,48 @@ test "each gap that's worth measuring again has its reason" {
         f: a reading within 0.10-0.13mm would save 1 swap
 
       """)
+}
+
+// Each end of Length's range, the smallest step in each unit, and some ordinary values.
+table Extreme | text: Str {
+  zero        | "0mm"
+  tiny        | "0.000000001mm"
+  tiny_inch   | "0.00000001in"
+  gauge       | "0.1mm"
+  inch_gauge  | "0.005in"
+  shim        | "2.75+-0.005mm"
+  largest     | "1000mm"
+  everything  | "0.000000001-1000mm"
+}
+
+test "any sheet of extreme lengths is either refused or planned" {
+  var rng = random.new(1), planned = 0
+  for _ in 0..1500 {
+    words = List.filled_by(8, _ => Extreme.all[rng.below(Extreme.all.size)].text)
+    clearance = ["0-1000mm", "0-0.000000001mm", "0.004-0.008in", "999-1000mm"][rng.below(4)]
+    job = sheet.read("""
+      clearance c {clearance}
+      valve a c shim {words[0]} go {words[1]} no-go {words[2]}
+      valve b c shim {words[3]} go 0mm no-go {words[4]}
+      spares {words[5]}
+      shop {words[6]} step {words[7]}
+      """) catch _ {
+      continue
+    }
+
+    expect write(Plan(job)).starts_with("Swap list")
+    planned += 1
+  }
+
+  expect planned > 300
+}
+
+const twin: [u8] = embed "../examples/twin.txt"
+
+test "a damaged sheet is either refused or planned" (position: u16, byte: u8?) {
+  var damaged = copy twin
+  at = Int(position) % damaged.size
+  if byte is some(replacement) { damaged[at] = replacement } else { damaged.truncate(at) }
+  job = sheet.read(damaged.utf8_lossy()) catch _ { return }
+  expect write(Plan(job)).starts_with("Swap list")
 }
