@@ -29,9 +29,21 @@ pub spec fn is_sound(job: Job, choices: [Choice]) -> Bool {
 
 pub type Plan { pub readonly job: Job, pub readonly choices: List<Choice> }
   claim is_sound(@job, @choices)
+
+  // No sound plan is better.
   claim every other: List<Choice> {
     if is_sound(@job, other) { score(@choices) <= score(other) }
   }
+
+// At the bench, a shim that's to be fitted is a spare or has come out of its valve, and it's wanted
+// nowhere else. This doesn't use `Choice.shim`, so a slip there can't hide a shim that's used
+// twice.
+pub proof fn every_shim_is_on_the_bench(plan: Plan, at: Size, shim: Size) {
+  require at < plan.choices.size, plan.choices[at] == :reuse(shim)
+  claim shim < plan.job.valves.size + plan.job.spares.size
+  claim if shim < plan.choices.size { plan.choices[shim] is :reuse(_) | :buy(_) }
+  claim every other, choice in plan.choices { other == at or choice != :reuse(shim) }
+}
 
 pub fn Plan.new(job: Job) -> Plan {
   claim result.job == job
