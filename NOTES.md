@@ -19,3 +19,22 @@
 5. A valve that can't be put in tolerance is reported, and its shim stays where it is.
 6. Mixing inches and millimeters never changes a measurement, and a printed gap is never narrower
    than the real range.
+
+## Other rules
+- A gap is between the thickest gauge that went in and the thinnest that didn't. It may touch the
+  limits of its clearance.
+- If no gauge went in, the gap isn't taken to start at 0, since the shim may be holding the valve
+  open. Write `go 0mm` if you know that it isn't.
+- A valve with no `go`, no `no-go`, or a `go` that's at least as thick as a `no-go` is left unsolved
+  and listed to measure again. The rest of the engine is still planned.
+- Doubt about a shim's thickness doesn't count while it stays in its own valve.
+- The size to buy is the one that leaves the gap nearest the middle of its clearance, and the thinner
+  of two that tie. Other ties between plans are settled arbitrarily, but the same way each time.
+- Each gain in the list to measure again supposes that only that gap's reading changes, so the gains
+  may not add up. Of the readings that gain the most, the widest is named.
+- A gap is printed in the unit of the thickest gauge that went in. Inches that don't come out even are
+  rounded to 0.0001in: outward for a gap, and inward for a range to aim for, which is printed in
+  millimeters if that leaves nothing. The plan itself uses no rounded number.
+- A length is refused, and never rounded, if it's over 1000mm or needs more than nine decimal places
+  in millimeters. So is a sheet with no valves, or more than 65,534.
+- Names are single words, and can't contain `#`, which starts a comment.
