@@ -1,70 +1,152 @@
-// A slow and obvious version of the spec, which tries every plan. It counts in whole hundredths of
-// a millimeter, and calls none of the program's code.
+// A slow and obvious version of the spec, which tries every plan and every closer reading. It
+// counts in whole nanometers, and calls the program only to hand it a sheet.
 import random
 import ./job { Job }
-import ./lengths { Measurement, Mm }
-import ./shop { Sizes }
-import ./valve { Shim, Valve }
+import ./lengths { Mm, Unit }
+import ./sheet
 
-pub data Range { low: Int, high: Int }
-pub data ModelValve { clearance: Range, shim: Range, gap: Range }
-pub data Garage { valves: List<ModelValve>, spares: List<Range>, last_size_sold: Int }
+pub const hundredth = 10_000  // of a millimeter
+const thou = 25_400           // a thousandth of an inch
 
-const first_size_sold = 260
-const size_step = 5
+// Every length that's drawn is a multiple of this.
+const grain = 100
 
-// The numbers are close together, so that valves often compete for a shim.
+// `unit` is only how the sheet writes it.
+pub data Range { low: Int, high: Int, unit: Unit = :mm }
+pub data ModelValve { clearance: Range, shim: Range, go: Range, no_go: Range }
+pub data Spare { shim: Range, count: Int = 1 }
+pub data ShopLine { sizes: Range, step: Int, error: Range = Range { low: 0, high: 0 } }
+pub data Garage { valves: List<ModelValve>, spares: List<Spare>, shop: List<ShopLine> }
+
+// Unsolved valves, purchases and valves disturbed.
+pub type Tally = (Int, Int, Int)
+
+fn hundredths_range(low: Int, high: Int) -> Range {
+  Range { low: low * hundredth, high: high * hundredth }
+}
+
+// The numbers are close together and round, so that valves often compete for a shim, and gaps often
+// touch their limits.
 pub fn random_garage(seed: u64, valve_count: Size) -> Garage {
-  var rng = random.new(seed), valves = List<ModelValve>(), spares = List<Range>()
+  var rng = random.new(seed), valves = List<ModelValve>(), spares = List<Spare>()
   for _ in 0..valve_count {
     tightest = 10 + 5 * rng.below(2)
     go = 4 + rng.below(20)
+    shim = random_shim(edit rng)
+    no_go = go + rng.below(7)
     valves.push(ModelValve {
-      clearance: Range { low: tightest, high: tightest + 8 },
-      shim: random_shim(edit rng),
-      gap: Range { low: go, high: go + rng.below(7) },
+      clearance: hundredths_range(tightest, tightest + 8),
+      shim,
+      go: hundredths_range(go, go),
+      no_go: hundredths_range(no_go, no_go),
     })
   }
 
-  for _ in 0..rng.below(4) { spares.push(random_shim(edit rng)) }
-  Garage { valves, spares, last_size_sold: first_size_sold + size_step * rng.below(8) }
+  for _ in 0..rng.below(4) { spares.push(Spare { shim: random_shim(edit rng) }) }
+  sizes = hundredths_range(260, 260 + 5 * rng.below(8))
+  Garage { valves, spares, shop: [ShopLine { sizes, step: 5 * hundredth }] }
 }
 
 fn random_shim(edit rng: random.Rng) -> Range {
   low = 262 + rng.below(16)
-  Range { low, high: if rng.below(4) == 0 { low + 1 } else { low } }
+  hundredths_range(low, if rng.below(4) == 0 { low + 1 } else { low })
+}
+
+// This one has inches beside millimeters, gauges that aren't exact, several of a spare, and up to
+// three shop lines, which may have `within`.
+pub fn mixed_garage(seed: u64, valve_count: Size) -> Garage {
+  var rng = random.new(seed), garage = random_garage(~seed, valve_count)
+  for edit valve in garage.valves {
+    valve.clearance = in_either_unit(edit rng, valve.clearance)
+    valve.shim = in_either_unit(edit rng, valve.shim)
+    valve.go = random_gauge(edit rng, valve.go)
+    valve.no_go = random_gauge(edit rng, valve.no_go)
+  }
+
+  for edit spare in garage.spares {
+    spare = Spare { shim: in_either_unit(edit rng, spare.shim), count: rng.below(4) }
+  }
+
+  garage.shop = []
+  for _ in 0..=rng.below(3) { garage.shop.push(random_shop_line(edit rng)) }
+  garage
+}
+
+// A third of the time, this rounds both ends down to half a thou.
+fn in_either_unit(edit rng: random.Rng, range: Range) -> Range {
+  if rng.below(3) > 0 { return range }
+  half = thou / 2
+  Range { low: range.low / half * half, high: range.high / half * half, unit: :inch }
+}
+
+fn random_gauge(edit rng: random.Rng, exact: Range) -> Range {
+  gauge = in_either_unit(edit rng, exact)
+  if rng.below(3) > 0 { return gauge }
+  doubt = if gauge.unit is :inch { thou / 2 } else { hundredth / 2 }
+  Range { ..gauge, low: gauge.low - doubt, high: gauge.high + doubt }
+}
+
+fn random_shop_line(edit rng: random.Rng) -> ShopLine {
+  first = 250 + rng.below(20)
+  sizes = in_either_unit(edit rng, hundredths_range(first, first + rng.below(30)))
+  step = if sizes.unit is :inch { thou * (1 + rng.below(3)) } else { 25_000 * (1 + rng.below(4)) }
+  error = hundredth / 2 * rng.below(5)
+  ShopLine { sizes, step, error: in_either_unit(edit rng, Range { low: error, high: error }) }
+}
+
+pub fn ModelValve.gap(self) -> Range { Range { low: @go.low, high: @no_go.high } }
+
+// The same valve, after exact gauges have put its gap from `low` to `high`.
+fn ModelValve.reading(self, low: Int, high: Int) -> ModelValve {
+  ModelValve { ..self, go: Range { low, high: low }, no_go: Range { low: high, high } }
 }
 
 fn ModelValve.permits(self, gap: Int) -> Bool { @clearance.low <= gap <= @clearance.high }
 
 fn ModelValve.is_good(self) -> Bool {
-  @gap.low < @gap.high and @permits(@gap.low) and @permits(@gap.high)
+  @go.low < @no_go.high and @permits(@go.low) and @permits(@no_go.high)
 }
 
 fn ModelValve.is_good_with(self, other: Range) -> Bool {
-  for gap in @gap.low..=@gap.high {
-    for removed in @shim.low..=@shim.high {
-      for fitted in other.low..=other.high {
+  for gap in [@go.low, @no_go.high] {
+    for removed in [@shim.low, @shim.high] {
+      for fitted in [other.low, other.high] {
         if not @permits(gap + removed - fitted) { return false }
       }
     }
   }
 
-  @gap.low < @gap.high
+  @go.low < @no_go.high
+}
+
+// Every physical shim, beginning with those in the valves.
+fn Garage.shims(self) -> List<Range> {
+  @valves.map(valve => valve.shim) + @spares.flat_map(spare => List.filled(spare.count, spare.shim))
+}
+
+fn Garage.on_sale(self) -> List<Range> {
+  var shims = List<Range>()
+  for line in @shop {
+    for size in line.sizes.low..=line.sizes.high by line.step {
+      shims.push(Range { low: size - line.error.low, high: size + line.error.low })
+    }
+  }
+
+  shims
 }
 
 // The fewest unsolved valves, then the fewest purchases, then the fewest valves disturbed.
-pub fn Garage.best_score(self) -> (Int, Int, Int) {
-  @scores(0, []).min() else panic("doing nothing is a plan")
+pub fn Garage.best_score(self) -> Tally {
+  @scores(@shims(), @on_sale(), 0, []).min() else panic("doing nothing is a plan")
 }
 
 // The score of every way to deal with the valves from `at` on, without the shims in `taken`.
-fn Garage.scores(self, at: Int, taken: List<Int>) -> List<(Int, Int, Int)> {
+fn Garage.scores(self, shims: [Range], on_sale: [Range], at: Int, taken: List<Int>) -> List<Tally> {
   valve = @valves.get(at) else return [(0, 0, 0)]
-  var scores = List<(Int, Int, Int)>()
-  for number, shim in @valves.map(other => other.shim) + @spares {
+  var scores = List<Tally>()
+  for number, shim in shims {
     if taken.has(number) or (number != at and not valve.is_good_with(shim)) { continue }
-    for (unsolved, bought, disturbed) in @scores(at + 1, taken + [number]) {
+    for (unsolved, bought, disturbed) in @scores(shims, on_sale, at + 1, taken + [number]) {
       scores.push(
         if number != at {
           (unsolved, bought, disturbed + 1)
@@ -77,39 +159,86 @@ fn Garage.scores(self, at: Int, taken: List<Int>) -> List<(Int, Int, Int)> {
     }
   }
 
-  for size in first_size_sold..=@last_size_sold by size_step {
-    if not valve.is_good_with(Range { low: size, high: size }) { continue }
-    for (unsolved, bought, disturbed) in @scores(at + 1, taken) {
+  if on_sale.any(shim => valve.is_good_with(shim)) {
+    for (unsolved, bought, disturbed) in @scores(shims, on_sale, at + 1, taken) {
       scores.push((unsolved, bought + 1, disturbed + 1))
     }
-
-    break
   }
 
   scores
 }
 
-pub fn hundredths(count: Int) -> Mm { Mm.units(count * 10_000_000) }
-
-fn measurement(low: Int, high: Int) -> Measurement {
-  Measurement { low: hundredths(low), high: hundredths(high) }
+// The best score, once a new reading has put one valve's gap from `low` to `high`.
+pub fn Garage.score_if(self, at: Size, low: Int, high: Int) -> Tally {
+  var remeasured = copy self
+  remeasured.valves[at] = @valves[at].reading(low, high)
+  remeasured.best_score()
 }
 
-// The same garage, as the program takes it.
-pub fn Garage.job(self) -> Job {
-  valves = @valves.map(valve => Valve {
-    clearance: measurement(valve.clearance.low, valve.clearance.high),
-    shim: Shim { thickness: measurement(valve.shim.low, valve.shim.high) },
-    go: [measurement(valve.gap.low, valve.gap.low)],
-    no_go: [measurement(valve.gap.high, valve.gap.high)],
-  })
-
-  sizes = Sizes {
-    thinnest: hundredths(first_size_sold),
-    thickest: hundredths(@last_size_sold),
-    step: hundredths(size_step),
+// The best score that any reading inside a valve's gap gives, and the width of the widest that
+// gives it. That's 0 if the gauges give no range.
+pub fn Garage.best_reading(self, at: Size) -> (Tally, Int) {
+  var best = @best_score(), widest = 0
+  edges = @edges(at)
+  for index, high in edges {
+    for low in edges[..index] {
+      score = @score_if(at, low, high)
+      if (score, low - high) < (best, -widest) { (best, widest) = (score, high - low) }
+    }
   }
 
-  spares = @spares.map(spare => Shim { thickness: measurement(spare.low, spare.high) })
-  Job { valves, spares, shop: [sizes] }
+  (best, widest)
+}
+
+// The ends of a valve's gap, and each width between them at which anything starts or stops suiting
+// it. They're found by walking across the gap, a grain at a time.
+fn Garage.edges(self, at: Size) -> List<Int> {
+  gap = @valves[at].gap()
+  shims = @shims() + @on_sale()
+  var edges = List<Int>(), suited_before = List<Bool>()
+  for width in gap.low..gap.high by grain {
+    valve = @valves[at].reading(width, width + grain)
+    suited = shims.map(shim => valve.is_good_with(shim)) + [valve.is_good()]
+    if suited != suited_before { edges.push(width) }
+    suited_before = suited
+  }
+
+  edges + [gap.high]
+}
+
+pub fn hundredths(count: Int) -> Mm { Mm.units(count * 10_000_000) }
+
+pub fn nanometers(length: Mm) -> Int { length.units / 1000 }
+
+fn number_text(length: Int, unit: Unit) -> Text {
+  match unit {
+    :mm => "{length / 1_000_000}.{(length % 1_000_000).zero_pad(6)}"
+    :inch => "0.{(length * 10 / thou).zero_pad(4)}"
+  }
+}
+
+fn Range.text(self) -> Text {
+  high = if @low == @high { "" } else { "-{number_text(@high, @unit)}" }
+  "{number_text(@low, @unit)}{high}{if @unit is :inch { "in" } else { "mm" }}"
+}
+
+// The same garage, as the program reads it from a sheet. The valves are v0, v1 and so on.
+pub fn Garage.job(self) -> Job {
+  if @valves.is_empty() { return Job { valves: [], spares: [], shop: [] } }
+
+  var text = ""
+  for at, valve in @valves {
+    text.add("clearance c{at} {valve.clearance.text()}\n")
+    text.add("valve v{at} c{at} shim {valve.shim.text()} ")
+    text.add("go {valve.go.text()} no-go {valve.no_go.text()}\n")
+  }
+
+  for spare in @spares { text.add("spares {spare.shim.text()} x{spare.count}\n") }
+  for line in @shop {
+    step = Range { ..line.sizes, low: line.step, high: line.step }
+    error = if line.error.low == 0 { "" } else { " within {line.error.text()}" }
+    text.add("shop {line.sizes.text()} step {step.text()}{error}\n")
+  }
+
+  sheet.read(text)
 }

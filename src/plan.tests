@@ -49,6 +49,14 @@ test "no plan that the model tries is better, and its best is as good" {
   }
 }
 
+test "the model agrees for inches, counted spares and several shop lines too" {
+  for seed in 0..1000 {
+    garage = model.mixed_garage(u64(seed), 1 + seed % 6)
+    Score { unsolved, purchases, disturbed } = Plan(garage.job()).score()
+    expect (unsolved, purchases, disturbed) == garage.best_score()
+  }
+}
+
 test "no prices support a plan that isn't the best" (a: u8, b: u8, c: u8) {
   job = job_of([measured(2.75, 0.05, 0.08), measured(2.7, 0.15, 0.18)], [2.65])
   prices: List<Size> = [a % 6, b % 6, c % 6]

@@ -1,4 +1,4 @@
-import ./model { Garage, Range }
+import ./model { Garage, Tally, nanometers }
 import ./samples { job_of, measured }
 
 test "a gap that straddles a limit may not need its swap" {
@@ -15,40 +15,44 @@ test "a gap isn't worth measuring if no answer would help" {
   expect best_chance(Plan(job_of([measured(2.75, 0.05, 0.1)], [2.65, 2.72])), 0) is none
 }
 
-fn score_if(garage: Garage, at: Size, gap: Range) -> Score {
-  var remeasured = copy garage
-  remeasured.valves[at].gap = gap
-  (unsolved, purchases, disturbed) = remeasured.best_score()
-  Score { unsolved, purchases, disturbed }
+fn tally(score: Score) -> Tally { (score.unsolved, score.purchases, score.disturbed) }
+
+// Returns how many of the garage's gaps are worth measuring again.
+fn compare_with_model(garage: Garage) -> Size {
+  plan = Plan(garage.job())
+  var chance_count = 0
+  for at in 0..garage.valves.size {
+    (best, widest) = garage.best_reading(at)
+    chance = best_chance(plan, at) else {
+      expect best == tally(plan.score())
+      continue
+    }
+
+    expect tally(chance.score) == best and chance.score < plan.score()
+
+    // The whole range that's named has to deliver what's promised, and no wider one may.
+    (low, high) = (nanometers(chance.gap.low), nanometers(chance.gap.high))
+    expect garage.score_if(at, low, high) == best and high - low == widest
+    chance_count += 1
+  }
+
+  chance_count
 }
 
 test "it agrees with trying every closer reading in the model" {
   var chance_count = 0
   for seed in 0..500 {
-    garage = model.random_garage(u64(seed), 1 + seed % 4)
-    plan = Plan(garage.job())
-    for at, valve in garage.valves {
-      var best = plan.score()
-      for go in valve.gap.low..valve.gap.high {
-        best = min(best, score_if(garage, at, Range { low: go, high: go + 1 }))
-      }
-
-      chance = best_chance(plan, at) else {
-        expect best == plan.score()
-        continue
-      }
-
-      // The whole range that's named has to deliver what's promised.
-      hundredth = model.hundredths(1).units
-      named = Range {
-        low: chance.gap.low.units / hundredth,
-        high: chance.gap.high.units / hundredth,
-      }
-
-      expect chance.score == best and best < plan.score() and score_if(garage, at, named) == best
-      chance_count += 1
-    }
+    chance_count += compare_with_model(model.random_garage(u64(seed), 1 + seed % 4))
   }
 
   expect chance_count > 100
+}
+
+test "it agrees with the model for inches, inexact gauges and several shop lines with `within`" {
+  var chance_count = 0
+  for seed in 0..500 {
+    chance_count += compare_with_model(model.mixed_garage(u64(seed), 1 + seed % 4))
+  }
+
+  expect chance_count > 400
 }
