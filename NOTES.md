@@ -30,6 +30,8 @@
 - Doubt about a shim's thickness doesn't count while it stays in its own valve.
 - The size to buy is the one that leaves the gap nearest the middle of its clearance, and the thinner
   of two that tie. Other ties between plans are settled arbitrarily, but the same way each time.
+- A shim to buy is named by its size. If another shop line has that size with a wider `within`, the
+  lists give the `within` that the plan counts on too, as in `2.65mm within 0.005mm`.
 - Each gain in the list to measure again supposes that only that gap's reading changes, so the gains
   may not add up. Of the readings that gain the most, the widest is named.
 - A gap is printed in the unit of the thickest gauge that went in. Inches that don't come out even are

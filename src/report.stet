@@ -22,7 +22,8 @@ fn swap_list(plan: Plan) -> Text {
         shim = plan.job.shim(number)
         rows.push(swap_row(valve, shim.label, source(plan.job, number), shim.thickness.span()))
       }
-      :buy(shim) => rows.push(swap_row(valve, size_text(shim), "shop", shim.thickness()))
+      :buy(shim) =>
+        rows.push(swap_row(valve, new_shim_text(plan.job, shim), "shop", shim.thickness()))
     }
   }
 
@@ -52,7 +53,8 @@ fn shopping_list(plan: Plan) -> Text {
 
   var text = "Shopping list: {plan.score().purchases.with_noun("shim")}\n"
   for entry in buyers.entry_list().sorted_by(entry => entry.key.size) {
-    text.add("  {entry.value.size} x {size_text(entry.key)} for {entry.value.join(", ")}\n")
+    label = new_shim_text(plan.job, entry.key)
+    text.add("  {entry.value.size} x {label} for {entry.value.join(", ")}\n")
   }
 
   if plan.job.shop == [usual_sizes] {
@@ -125,8 +127,13 @@ fn source(job: Job, shim: Size) -> Text {
   if job.valves.get(shim) is some(valve) { "valve {valve.name}" } else { "spares" }
 }
 
-fn size_text(shim: NewShim) -> Text {
-  Lengths.show(Span { low: shim.size, high: shim.size }, shim.unit, :outward)
+fn new_shim_text(job: Job, shim: NewShim) -> Text {
+  size = Lengths.show(Span { low: shim.size, high: shim.size }, shim.unit, :outward)
+  if not shop.has_rougher_twin(job.shop, shim) { return size }
+
+  // Rounding inward never changes a single length. It falls back to millimeters instead.
+  error = Lengths.show(Span { low: shim.error, high: shim.error }, shim.unit, :inward)
+  "{size} within {error}"
 }
 
 fn gap_now(valve: Valve) -> Text { gap_text(valve, known_gap(valve).span()) }

@@ -49,6 +49,44 @@ test "a shop's sizes are given in its own unit" {
     .ends_with("Shopping list: 1 shim\n  1 x 0.105in for a\n\nMeasure again: nothing\n")
 }
 
+test "a size that's sold in two grades says when it has to be the finer one" {
+  expect report_for("""
+    valve a c shim 2.75mm go 0.05mm no-go 0.09mm
+    valve b c shim 2.75mm go 0.04mm no-go 0.06mm
+    shop 2-3mm step 0.05mm within 0.04mm
+    shop 2-3mm step 0.05mm within 0.005mm
+    """)
+    == """
+      Swap list: 2 of 2 valves
+        Valve  Gap now      Take out  Put in                 From  Gap after
+        a      0.05-0.09mm  2.75mm    2.65mm within 0.005mm  shop  0.145-0.195mm
+        b      0.04-0.06mm  2.75mm    2.65mm                 shop  0.10-0.20mm
+
+      Shopping list: 2 shims
+        1 x 2.65mm within 0.005mm for a
+        1 x 2.65mm for b
+
+      Measure again: nothing
+
+      """
+}
+
+test "a grade is never rounded, and is only named if that very size has a rougher one" {
+  (rough_line, line) = each(
+    ("0.085-0.110in step 0.005in", "1 x 0.105in within 0.005mm for a"),
+    ("0.085-0.110in step 0.003in", "1 x 0.105in for a"),
+    ("0.085-0.100in step 0.005in", "1 x 0.105in for a"),
+    ("0.110-0.120in step 0.005in", "1 x 0.105in for a"),
+  )
+
+  expect report_for("""
+    valve a c shim 2.75mm go 0.05mm no-go 0.08mm
+    shop 0.085-0.110in step 0.001in within 0.005mm
+    shop {rough_line} within 0.04mm
+    """)
+    .contains(line)
+}
+
 test "each unsolved valve has its reason" {
   expect report_for("""
     valve a c shim 2.75mm go 0.05mm

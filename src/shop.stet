@@ -29,6 +29,19 @@ pub spec fn is_sold(shop: [Sizes], shim: NewShim) -> Bool {
   any sizes in shop { sizes.has(shim) }
 }
 
+// Whether asking for this shim by its size alone could get one that's further from that size.
+pub fn has_rougher_twin(shop: [Sizes], shim: NewShim) -> Bool {
+  claim every twin: NewShim {
+    if is_sold(shop, twin) and twin.size == shim.size and twin.error > shim.error { result }
+  }
+
+  shop.any(sizes => {
+    sizes.error > shim.error
+      and sizes.thinnest <= shim.size <= sizes.thickest
+      and (shim.size - sizes.thinnest).units % sizes.step.units == 0
+  })
+}
+
 // How far a size is from the middle of a range, doubled so that it's exact.
 fn off_center(size: Length, needed: Span) -> Mm { (size * 2 - needed.low - needed.high).abs() }
 
