@@ -1,24 +1,43 @@
 #!/usr/bin/env python3
-"""Runs the built program, $PROGRAM, on large sheets in mixed units, and carries out the swap list
-that it prints, in exact fractions."""
+"""Runs the built program, $PROGRAM, on large sheets in mixed units. It carries out the lists that
+are printed, in exact fractions, and compares them with the best plan that a different algorithm
+finds."""
 
 import os
 import random
 import re
 import subprocess
-from collections import Counter
+from collections import Counter, namedtuple
 from fractions import Fraction
+from functools import cache
 
-CLEARANCES = {"intake": ("0.11", "0.20", "mm"), "exhaust": ("0.008", "0.012", "in")}
+CLEARANCES = {"intake": "0.11-0.20mm", "exhaust": "0.008-0.012in"}
+
+# Each line has a range of sizes, a step and a `within`. Some sizes are on two lines.
+SHOP_LINES = [
+    ("2.50-2.80mm", "0.05mm", None),
+    ("2.60-3.10mm", "0.05mm", "0.02mm"),
+    ("2.40-2.90mm", "0.025mm", "0.005mm"),
+    ("0.100-0.110in", "0.002in", "0.0002in"),
+    ("0.104-0.120in", "0.04mm", None),
+]
+
+# No drawn valve could use a size beyond these, which stand in for a sheet with no shop line.
+USUAL_SHOP = [("2-4mm", "0.05mm", None)]
+
+# A gauge is None if there's none of that kind. Each spare is a thickness and a count.
+Valve = namedtuple("Valve", "kind shim go no_go")
+Sheet = namedtuple("Sheet", "valves spares shop")
+
+# How often each kind of case came up.
+seen = Counter()
 
 
-def to_mm(number, unit):
-    return Fraction(number) * (Fraction(254, 10) if unit == "in" else 1)
-
-
+@cache
 def ends(text):
     first, sign, second, unit = re.fullmatch(r"([\d.]+)(?:(\+-|-)([\d.]+))?(mm|in)", text).groups()
-    first, second = to_mm(first, unit), to_mm(second or 0, unit)
+    scale = Fraction(254, 10) if unit == "in" else 1
+    first, second = Fraction(first) * scale, Fraction(second or 0) * scale
     return (first, second) if sign == "-" else (first - second, first + second)
 
 
@@ -32,53 +51,225 @@ def random_valve(rng):
     kind = rng.choice(list(CLEARANCES))
     if rng.random() < 0.5:
         go = rng.randint(2, 11)
-        return kind, random_shim(rng), f"0.{go:03}in", f"0.{go + 1:03}in"
+        return Valve(kind, random_shim(rng), f"0.{go:03}in", f"0.{go + 1:03}in")
     go = rng.randint(4, 28)
-    return kind, random_shim(rng), f"0.{go:02}mm", f"0.{go + 2:02}mm"
+    return Valve(kind, random_shim(rng), f"0.{go:02}mm", f"0.{go + 2:02}mm")
 
 
-def run(sheet):
-    return subprocess.run([os.environ["PROGRAM"]], input=sheet, capture_output=True, text=True)
-
-
-def check_engine(seed, valve_count, spare_count):
+def easy_sheet(seed, valve_count, spare_count):
+    """Every valve can be solved."""
     rng = random.Random(seed)
     valves = {f"v{number}": random_valve(rng) for number in range(valve_count)}
-    spares = [random_shim(rng) for _ in range(spare_count)]
-    lines = [f"clearance {kind} {low}-{high}{unit}" for kind, (low, high, unit) in CLEARANCES.items()]
-    for name, (kind, shim, go, no_go) in valves.items():
-        lines.append(f"valve {name} {kind} shim {shim} go {go} no-go {no_go}")
-    result = run("\n".join(lines + ["spares " + " ".join(spares)]))
-    assert result.returncode == 0, result
+    return Sheet(valves, [(random_shim(rng), 1) for _ in range(spare_count)], [])
 
-    rows = [re.split(r"  +", line.strip()) for line in result.stdout.splitlines()]
-    swaps = {row[0]: row[3:] for row in rows if row[0] in valves}
+
+def hard_sheet(seed, valve_count, spare_count):
+    """The shop is limited, some readings are poor, and like valves compete for counted spares."""
+    rng = random.Random(seed)
+    valves = {}
+    for number in range(valve_count):
+        valve = random_valve(rng)
+        if valves and rng.random() < 0.3:
+            valve = rng.choice(list(valves.values()))
+        elif rng.random() < 0.25:
+            go = rng.choice([None, valve.no_go, "0.03mm", "0.004+-0.0005in"])
+            valve = rng.choice([valve._replace(go=go), valve._replace(no_go=None)])
+        valves[f"v{number}"] = valve
+
+    # Each spare is the one of three that the most valves could use.
+    spares = []
+    for _ in range(spare_count):
+        shims = [random_shim(rng) for _ in range(3)]
+        shim = max(shims, key=lambda shim: sum(is_good(v, ends(shim)) for v in valves.values()))
+        spares.append((shim, rng.choice([0, 1, 2, 2, 2, 3, valve_count + 1])))
+    return Sheet(valves, spares, rng.sample(SHOP_LINES, rng.randint(1, 3)))
+
+
+def sheet_text(sheet):
+    lines = [f"clearance {kind} {limits}" for kind, limits in CLEARANCES.items()]
+    for name, (kind, shim, go, no_go) in sheet.valves.items():
+        gauges = (f" go {go}" if go else "") + (f" no-go {no_go}" if no_go else "")
+        lines.append(f"valve {name} {kind} shim {shim}{gauges}")
+    for sizes, step, within in sheet.shop:
+        lines.append(f"shop {sizes} step {step}" + (f" within {within}" if within else ""))
+    spares = [shim if count == 1 else f"{shim} x{count}" for shim, count in sheet.spares]
+    return "\n".join(lines + ["spares " + " ".join(spares)])
+
+
+def run(text):
+    return subprocess.run([os.environ["PROGRAM"]], input=text, capture_output=True, text=True)
+
+
+def on_sale(sheet):
+    """Lists each size with how far a shim may be from it."""
+    for sizes, step, within in sheet.shop or USUAL_SHOP:
+        size, last = ends(sizes)
+        while size <= last:
+            yield size, ends(within or "0mm")[0]
+            size += ends(step)[0]
+
+
+def gap_after(valve, fitted=None):
+    """The tightest and loosest gaps with a shim in this range, or with the valve's own."""
+    if not valve.go or not valve.no_go or ends(valve.go)[0] >= ends(valve.no_go)[1]:
+        return None
+    low, high = ends(valve.go)[0], ends(valve.no_go)[1]
+    if fitted:
+        low, high = low + ends(valve.shim)[0] - fitted[1], high + ends(valve.shim)[1] - fitted[0]
+    return low, high
+
+
+def covers(outer, inner):
+    return inner is not None and outer[0] <= inner[0] and inner[1] <= outer[1]
+
+
+@cache
+def is_good(valve, fitted=None):
+    return covers(ends(CLEARANCES[valve.kind]), gap_after(valve, fitted))
+
+
+def least_cost(costs):
+    """Gives each row a column of its own, by the Hungarian method. A row maps columns to costs."""
+    row_offsets, column_offsets, holders = [0] * len(costs), Counter(), {}
+    for start in range(len(costs)):
+        row, reached_by, distance, open_columns, settled = start, None, 0, {}, {}
+        while row is not None:
+            for column, cost in costs[row].items():
+                further = distance + cost - row_offsets[row] - column_offsets[column]
+                if column not in settled and further < open_columns.get(column, (further + 1,))[0]:
+                    open_columns[column] = (further, reached_by)
+            reached_by = min(open_columns, key=lambda column: open_columns[column][0])
+            settled[reached_by] = open_columns.pop(reached_by)
+            distance, row = settled[reached_by][0], holders.get(reached_by)
+
+        row_offsets[start] += distance
+        for column, (nearer, _) in settled.items():
+            column_offsets[column] -= distance - nearer
+            if column in holders:
+                row_offsets[holders[column]] += distance - nearer
+
+        while reached_by is not None:
+            previous = settled[reached_by][1]
+            holders[reached_by] = holders.get(previous, start)
+            reached_by = previous
+    return sum(costs[row][column] for column, row in holders.items())
+
+
+def best_score(sheet):
+    """The fewest unsolved valves, then purchases, then swaps. Every spare is laid out."""
+    swap, purchase, unsolved = 1, 10**6, 10**12
+    shims = [ends(valve.shim) for valve in sheet.valves.values()]
+    shims += [ends(shim) for shim, count in sheet.spares for _ in range(count)]
+    new_shims = [(size - error, size + error) for size, error in on_sale(sheet)]
+    costs = []
+    for at, valve in enumerate(sheet.valves.values()):
+        row = {number: swap for number, shim in enumerate(shims) if is_good(valve, shim)}
+        row[at] = 0 if is_good(valve) else unsolved
+        if any(is_good(valve, shim) for shim in new_shims):
+            row["shop", at] = purchase + swap
+        costs.append(row)
+    total = least_cost(costs)
+    return total // unsolved, total % unsolved // purchase, total % purchase
+
+
+def bought_range(sheet, label):
+    """The thicknesses that a mechanic could come home with, if he asks for what's printed."""
+    size, _, within = label.partition(" within ")
+    errors = [error for sold, error in on_sale(sheet) if (sold, sold) == ends(size)]
+    assert errors and (not within or ends(within)[0] in errors), f"{label} isn't sold"
+    error = ends(within)[0] if within else max(errors)
+    seen["a named grade"] += bool(within)
+    return ends(size)[0] - error, ends(size)[0] + error
+
+
+def section(printed, title):
+    return next((part for part in printed.split("\n\n") if part.startswith(title)), "")
+
+
+def carry_out(sheet, printed):
+    """Checks that the lists can be followed, and returns their score."""
+    rows = [re.split(r"  +", line.strip()) for line in section(printed, "Swap").splitlines()]
+    swaps = [row for row in rows if row[0] in sheet.valves]
+    kept = re.findall(r"\w+", "".join(re.findall(r"Leave alone: (.*)", printed)))
+    unsolved = re.findall(r"^  (\w+): ", section(printed, "NOT SOLVED"), re.MULTILINE)
+    assert sorted([row[0] for row in swaps] + kept + unsolved) == sorted(sheet.valves)
+    assert all(is_good(sheet.valves[name]) for name in kept)
+    assert not any(is_good(sheet.valves[name]) for name in unsolved)
 
     # The bench has the spares, the shopping list and every shim that's taken out.
-    bench = Counter(("spares", shim) for shim in spares)
-    bench.update((f"valve {name}", valves[name][1]) for name in swaps)
-    for count, size in re.findall(r"^  (\d+) x (\S+)", result.stdout, re.MULTILINE):
-        bench["shop", size] += int(count)
+    bench = Counter((f"valve {name}", sheet.valves[name].shim) for name, *_ in swaps)
+    for shim, count in sheet.spares:
+        bench["spares", shim] += count
+    for count, label, names in re.findall(r"^  (\d+) x (.+) for (.+)", printed, re.MULTILINE):
+        bench["shop", label] += int(count)
+        assert names == ", ".join(row[0] for row in swaps if row[3:5] == [label, "shop"])
+    purchases = sum(count for (source, _), count in bench.items() if source == "shop")
 
-    for name, (kind, shim, go, no_go) in valves.items():
-        low, high = ends(go)[0], ends(no_go)[1]
-        if name in swaps:
-            fitted, source, shown = swaps[name]
-            assert bench[source, fitted] > 0, f"{name} gets a shim that isn't on the bench"
-            bench[source, fitted] -= 1
-            low += ends(shim)[0] - ends(fitted)[1]
-            high += ends(shim)[1] - ends(fitted)[0]
-            assert ends(shown)[0] <= low and high <= ends(shown)[1], f"{name}'s gap is understated"
-        tightest, loosest, unit = CLEARANCES[kind]
-        assert to_mm(tightest, unit) <= low and high <= to_mm(loosest, unit), f"{name} is out"
+    for name, now, removed, label, source, after in swaps:
+        valve = sheet.valves[name]
+        assert removed == valve.shim
+        assert bench[source, label] > 0, f"{name} gets a shim that isn't on the bench"
+        bench[source, label] -= 1
+        fitted = bought_range(sheet, label) if source == "shop" else ends(label)
+        assert is_good(valve, fitted), f"{name} is out"
+        assert covers(ends(now), gap_after(valve)), f"{name}'s gap now is understated"
+        assert covers(ends(after), gap_after(valve, fitted)), f"{name}'s gap after is understated"
 
     assert not any(count for (source, _), count in bench.items() if source == "shop")
 
+    score = (len(unsolved), purchases, len(swaps))
+    for title, count in zip(["NOT SOLVED", "Shopping list", "Swap list"], score):
+        assert re.findall(rf"^{title}: (\d+) ", printed, re.MULTILINE) == [str(count)] * (count > 0)
+
+    uses = Counter(row[3] for row in swaps if row[4] == "spares")
+    seen["an x2 that ran out"] += any(1 < count == uses[shim] for shim, count in sheet.spares)
+    seen["an unsolved valve"] += bool(unsolved)
+    return score
+
+
+def measure_again(sheet, printed, score):
+    """Takes each reading that's asked for, and checks that it gains what was promised."""
+    advice = dict(re.findall(r"^  (\w+): (.*)", section(printed, "Measure again"), re.MULTILINE))
+    for name, valve in sheet.valves.items():
+        line = advice.get(name, "")
+        promise = re.fullmatch(r"a reading within (\S+)-(\S+)(mm|in) would (.+?)s?", line)
+        if not promise:
+            assert (name in advice) == (gap_after(valve) is None)
+            continue
+
+        low, high, unit, gain = promise.groups()
+        remeasured = valve._replace(go=low + unit, no_go=high + unit)
+        assert covers(gap_after(valve), gap_after(remeasured))
+        later = best_score(sheet._replace(valves=sheet.valves | {name: remeasured}))
+        wordings = ["solve {} more valve", "save {} purchase", "save {} swap"]
+        gains = [words.format(a - b) for words, a, b in zip(wordings, score, later) if a != b]
+        assert gains[:1] == [gain], f"{name} would {gains}, and not {gain}"
+        seen["a closer reading"] += 1
+
+
+def check_engine(sheet):
+    result = run(sheet_text(sheet))
+    assert result.stdout, result
+    score = carry_out(sheet, result.stdout)
+    assert score == best_score(sheet), sheet_text(sheet)
+    assert result.returncode == (1 if score[0] else 0), result
+
+    # This solves the sheet again for each reading, which is too slow for the largest.
+    if len(sheet.valves) <= 16:
+        measure_again(sheet, result.stdout, score)
+    return result.returncode
+
 
 for seed in range(20):
-    check_engine(seed, valve_count=16, spare_count=seed % 5)
-check_engine(seed=0, valve_count=64, spare_count=500)
-check_engine(seed=0, valve_count=256, spare_count=10)
+    assert check_engine(easy_sheet(seed, valve_count=16, spare_count=seed % 5)) == 0
+assert check_engine(easy_sheet(seed=0, valve_count=64, spare_count=500)) == 0
+assert check_engine(easy_sheet(seed=0, valve_count=256, spare_count=10)) == 0
+
+for seed in range(120):
+    check_engine(hard_sheet(seed, valve_count=[2, 4, 8, 16][seed % 4], spare_count=seed % 7))
+check_engine(hard_sheet(seed=0, valve_count=64, spare_count=20))
+check_engine(hard_sheet(seed=1, valve_count=200, spare_count=5))
+assert len(seen) == 4 and min(seen.values()) >= 10, seen
 
 too_many = run("clearance c 1-2mm\n" + "".join(f"valve {n} c shim 1mm\n" for n in range(65_535)))
 assert (too_many.returncode, too_many.stdout) == (2, ""), too_many
