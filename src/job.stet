@@ -35,6 +35,11 @@ pub fn Choice.shim(self, valve: Size) -> Size? {
   }
 }
 
+// Purchases all count the same and compete for nothing, so in a plan any one can stand for another.
+pub spec fn is_on(menu: [Choice], choice: Choice) -> Bool {
+  if choice is :buy(_) { menu.any(listed => listed is :buy(_)) } else { menu.has(choice) }
+}
+
 pub spec fn Job.allows(self, at: Int, choice: Choice) -> Bool {
   0 <= at < @valves.size and match choice {
     :keep => @valves[at].is_in_tolerance()
@@ -51,9 +56,7 @@ pub fn Job.choices(self, at: Size) -> List<Choice> {
   require at < @valves.size
   claim every choice in result { @allows(at, choice) }
   claim every choice: Choice {
-    if @allows(at, choice) {
-      if choice is :buy(_) { result.any(listed => listed is :buy(_)) } else { result.has(choice) }
-    }
+    if @allows(at, choice) { is_on(result, choice) }
   }
 
   valve = @valves[at]
@@ -66,6 +69,9 @@ pub fn Job.choices(self, at: Size) -> List<Choice> {
   if shop.best_within(@shop, needed) is some(shim) { choices.push(:buy(shim)) }
   choices
 }
+
+// Each valve's choices.
+pub fn Job.menus(self) -> List<List<Choice>> { List.filled_by(@valves.size, at => @choices(at)) }
 
 // One purchase costs more than disturbing every valve, and one unsolved valve costs more than
 // buying a shim for every valve. So the cheapest plan is the one with the best Score.

@@ -7,7 +7,7 @@
 // proofs/best.stet has the argument.
 part proofs/best
 
-import ./job { Choice, Job, Score, score }
+import ./job { Choice, Job, Score, is_on, score }
 import ./matching
 
 // No physical shim ends up in two valves.
@@ -25,6 +25,13 @@ pub spec fn is_sound(job: Job, choices: [Choice]) -> Bool {
   choices.size == job.valves.size
     and uses_shims_once(choices)
     and every at, choice in choices { job.allows(at, choice) }
+}
+
+// Whether these choices could be carried out, and each is on its valve's menu.
+pub spec fn follows(menus: [List<Choice>], choices: [Choice]) -> Bool {
+  choices.size == menus.size
+    and uses_shims_once(choices)
+    and every at, choice in choices { is_on(menus[at], choice) }
 }
 
 pub type Plan { pub readonly job: Job, pub readonly choices: List<Choice> }
@@ -53,19 +60,32 @@ pub fn Plan.new(job: Job) -> Plan {
     every choice in result.choices { choice is :keep }
   }
 
-  offers = List.filled_by(job.valves.size, at => job.offers(at, job.choices(at)))
-  picks = matching.cheapest(offers, job.shim_count())
-  choices = List.filled_by(job.valves.size, at => job.choices(at)[picks[at]])
-  if shares_a_shim(choices) { panic("the matching gives no shim to two valves") }
-
-  prices = matching.prices(offers, picks, job.shim_count())
-  if not prices_support(job, choices, prices) { panic("the matching is the cheapest") }
-  proof supported_is_best(job, choices, prices)
+  choices = best_from(job, job.menus())
   proof good_engine_is_left_alone(job, choices)
   Plan { job, choices }
 }
 
 pub fn Plan.score(self) -> Score { score(@choices) }
+
+// Picks one choice from each valve's menu, for the best score.
+pub fn best_from(job: Job, menus: [List<Choice>]) -> List<Choice> {
+  require menus.size == job.valves.size
+  claim result.size == menus.size and uses_shims_once(result)
+  claim every at, choice in result { menus[at].has(choice) }
+  claim every other: List<Choice> {
+    if follows(menus, other) { score(result) <= score(other) }
+  }
+
+  offers = List.filled_by(menus.size, at => job.offers(at, menus[at]))
+  picks = matching.cheapest(offers, job.shim_count())
+  choices = List.filled_by(menus.size, at => menus[at][picks[at]])
+  if shares_a_shim(choices) { panic("the matching gives no shim to two valves") }
+
+  prices = matching.prices(offers, picks, job.shim_count())
+  if not prices_support(job, menus, choices, prices) { panic("the matching is the cheapest") }
+  proof supported_is_best(job, menus, choices, prices)
+  choices
+}
 
 fn shares_a_shim(choices: [Choice]) -> Bool {
   claim result == not uses_shims_once(choices)
@@ -84,27 +104,27 @@ fn price(prices: [Size], shim: Size?) -> Size {
   if shim is some(number) { prices[number] } else { 0 }
 }
 
-fn prices_support(job: Job, choices: [Choice], prices: [Size]) -> Bool {
-  proved require is_sound(job, choices)
-  claim if result { is_supported(job, choices, prices) }
+fn prices_support(job: Job, menus: [List<Choice>], choices: [Choice], prices: [Size]) -> Bool {
+  require choices.size == menus.size
+  claim if result { is_supported(job, menus, choices, prices) }
 
   var total_paid = 0
   for at, choice in choices {
     invariant total_paid == rent(prices, choices[..at])
-    invariant every done in 0..at { is_content(job, prices, done, choices[done]) }
+    invariant every done in 0..at { is_content(job, menus[done], prices, done, choices[done]) }
 
-    if has_better_choice(job, prices, at, choice) { return false }
+    if has_better_choice(job, menus[at], prices, at, choice) { return false }
     total_paid += price(prices, choice.shim(at))
   }
 
   total_paid == prices.sum()
 }
 
-fn has_better_choice(job: Job, prices: [Size], at: Size, choice: Choice) -> Bool {
-  claim if not result { is_content(job, prices, at, choice) }
+fn has_better_choice(job: Job, menu: [Choice], prices: [Size], at: Size, choice: Choice) -> Bool {
+  claim if not result { is_content(job, menu, prices, at, choice) }
 
   outlay = job.cost(choice) + price(prices, choice.shim(at))
-  for other in job.choices(at) {
+  for other in menu {
     if job.cost(other) + price(prices, other.shim(at)) < outlay { return true }
   }
 

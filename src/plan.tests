@@ -60,9 +60,19 @@ test "the model agrees for inches, counted spares and several shop lines too" {
 test "no prices support a plan that isn't the best" (a: u8, b: u8, c: u8) {
   job = job_of([measured(2.75, 0.05, 0.08), measured(2.7, 0.15, 0.18)], [2.65])
   prices: List<Size> = [a % 6, b % 6, c % 6]
-  expect not prices_support(job, [:reuse(1), :reuse(0)], prices)
-  expect not prices_support(job, [:buy(NewShim { size: 2.65 }), :keep], prices)
-  expect not prices_support(job, [:unsolved, :keep], prices)
+  expect not prices_support(job, job.menus(), [:reuse(1), :reuse(0)], prices)
+  expect not prices_support(job, job.menus(), [:buy(NewShim { size: 2.65 }), :keep], prices)
+  expect not prices_support(job, job.menus(), [:unsolved, :keep], prices)
+}
+
+test "a choice that's added to a menu is taken if it helps, and the check counts it" {
+  job = job_of([measured(2.75, 0.05, 0.08), measured(2.7, 0.15, 0.18)], [2.65])
+  var menus = job.menus()
+  expect prices_support(job, menus, [:reuse(2), :keep], [0, 0, 0])
+
+  menus[0].push(:keep)
+  expect best_from(job, menus) == [:keep, :keep]
+  expect not prices_support(job, menus, [:reuse(2), :keep], [each(0..3), each(0..3), each(0..3)])
 }
 
 test "large plans pass their check" {

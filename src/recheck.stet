@@ -2,8 +2,7 @@
 // give a better plan.
 import ./job { Choice, Job, Score, score }
 import ./lengths { Mm, Span }
-import ./matching
-import ./plan { Plan }
+import ./plan { Plan, best_from }
 import ./shop
 import ./valve { Valve }
 
@@ -31,11 +30,9 @@ pub fn best_chance(plan: Plan, at: Size) -> Chance? {
 
 // The best score if the valve `at` had these hopes as well as its choices.
 fn score_with(job: Job, at: Size, hopes: [Hope]) -> Score {
-  var choices = List.filled_by(job.valves.size, valve => job.choices(valve))
-  choices[at] += hopes.map(hope => hope.choice)
-  offers = List.filled_by(choices.size, valve => job.offers(valve, choices[valve]))
-  picks = matching.cheapest(offers, job.shim_count())
-  score(List.filled_by(choices.size, valve => choices[valve][picks[valve]]))
+  var menus = job.menus()
+  menus[at] += hopes.map(hope => hope.choice)
+  score(best_from(job, menus))
 }
 
 fn hopes_for(job: Job, at: Size) -> List<Hope> {

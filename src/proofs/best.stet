@@ -18,27 +18,26 @@ spec fn outlay_of(job: Job, prices: [Size], at: Size, choice: Choice) -> Int {
 }
 
 // Whether a valve has no choice that's cheaper than its own, at these prices.
-spec fn is_content(job: Job, prices: [Size], at: Size, choice: Choice) -> Bool {
-  every other: Choice {
-    if job.allows(at, other) {
-      outlay_of(job, prices, at, choice) <= outlay_of(job, prices, at, other)
-    }
+spec fn is_content(job: Job, menu: [Choice], prices: [Size], at: Size, choice: Choice) -> Bool {
+  every other in menu {
+    outlay_of(job, prices, at, choice) <= outlay_of(job, prices, at, other)
   }
 }
 
-spec fn is_supported(job: Job, choices: [Choice], prices: [Size]) -> Bool {
-  rent(prices, choices) == prices.sum()
-    and every at, choice in choices { is_content(job, prices, at, choice) }
+spec fn is_supported(job: Job, menus: [List<Choice>], choices: [Choice], prices: [Size]) -> Bool {
+  choices.size == menus.size
+    and rent(prices, choices) == prices.sum()
+    and every at, choice in choices { is_content(job, menus[at], prices, at, choice) }
 }
 
-proof fn supported_is_best(job: Job, choices: [Choice], prices: [Size]) {
-  require is_sound(job, choices), is_supported(job, choices, prices)
+proof fn supported_is_best(job: Job, menus: [List<Choice>], choices: [Choice], prices: [Size]) {
+  require menus.size == job.valves.size, is_supported(job, menus, choices, prices)
   claim every other: List<Choice> {
-    if is_sound(job, other) { score(choices) <= score(other) }
+    if follows(menus, other) { score(choices) <= score(other) }
   }
 
   prove every other: List<Choice> {
-    if is_sound(job, other) { score(choices) <= score(other) }
+    if follows(menus, other) { score(choices) <= score(other) }
   } by {
     outlays_add_up(job, prices, choices, other)
     rent_is_at_most_all_prices(prices, other)
