@@ -29,6 +29,16 @@ pub spec fn is_sold(shop: [Sizes], shim: NewShim) -> Bool {
   any sizes in shop { sizes.has(shim) }
 }
 
+// How far a size is from the middle of a range, in the smallest units and doubled.
+pub spec fn distance(size: Length, needed: Span) -> Int {
+  (2 * size.units - needed.low.units - needed.high.units).abs()
+}
+
+// Whether `shim` is at least as near to the middle as `other`, and no thicker if they tie.
+pub spec fn is_preferred(shim: NewShim, other: NewShim, needed: Span) -> Bool {
+  (distance(shim.size, needed), shim.size) <= (distance(other.size, needed), other.size)
+}
+
 // Whether asking for this shim by its size alone could get one that's further from that size.
 pub fn has_rougher_twin(shop: [Sizes], shim: NewShim) -> Bool {
   claim every twin: NewShim {
@@ -49,7 +59,9 @@ fn off_center(size: Length, needed: Span) -> Mm { (size * 2 - needed.low - neede
 fn Sizes.best_within(self, needed: Span) -> NewShim? {
   claim if result is some(shim) { @has(shim) and needed.contains(shim.thickness()) }
   claim every shim: NewShim {
-    if @has(shim) and needed.contains(shim.thickness()) { result is not none }
+    if @has(shim) and needed.contains(shim.thickness()) {
+      result is some(best) and is_preferred(best, shim, needed)
+    }
   }
 
   last = (@thickest - @thinnest).units / @step.units
@@ -68,7 +80,9 @@ fn Sizes.best_within(self, needed: Span) -> NewShim? {
 pub fn best_within(shop: [Sizes], needed: Span) -> NewShim? {
   claim if result is some(shim) { is_sold(shop, shim) and needed.contains(shim.thickness()) }
   claim every shim: NewShim {
-    if is_sold(shop, shim) and needed.contains(shim.thickness()) { result is not none }
+    if is_sold(shop, shim) and needed.contains(shim.thickness()) {
+      result is some(best) and is_preferred(best, shim, needed)
+    }
   }
 
   shop
