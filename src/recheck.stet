@@ -1,10 +1,14 @@
 // Finds the gaps that are worth measuring again: those where a closer reading of that one gap could
 // give a better plan.
+part proofs/chances
+
 import ./job { Choice, Job, Score, score }
 import ./lengths { Mm, Span }
-import ./plan { Plan, best_from }
-import ./shop
+import ./plan { Plan, best_from, follows, is_sound, uses_shims_once }
+import ./shop { NewShim, Sizes }
 import ./valve { Valve }
+
+pub spec fn width(range: Span) -> Int { range.high.units - range.low.units }
 
 // If a new reading lies within `gap`, the best plan has this score.
 pub data Chance { gap: Span, score: Score }
@@ -12,30 +16,112 @@ pub data Chance { gap: Span, score: Score }
 // A choice that isn't safe yet, but would be if a new reading lay within `gap`.
 data Hope { choice: Choice, gap: Span }
 
+// Whether `later` is the same job, except that one valve has new gauges, which put its gap
+// somewhere in `range`.
+pub spec fn is_remeasured(job: Job, at: Size, range: Span, later: Job) -> Bool {
+  at < job.valves.size == later.valves.size
+    and (every other in 0..job.valves.size {
+      other == at or later.valves[other] == job.valves[other]
+    })
+    and later.spares == job.spares
+    and later.shop == job.shop
+    and later.valves[at].shim == job.valves[at].shim
+    and later.valves[at].clearance == job.valves[at].clearance
+    and later.valves[at].gap() is :between(reading)
+    and range.low <= reading.low
+    and reading.high <= range.high
+}
+
 // The most that a closer reading of this valve could gain. If several readings gain that much, this
 // is the widest.
 pub fn best_chance(plan: Plan, at: Size) -> Chance? {
+  require at < plan.job.valves.size
+
+  // It's a real gain, and the range is a part of the gap that two gauges could show.
+  claim if result is some(chance) {
+    chance.score < plan.score()
+      and plan.job.valves[at].gap() is :between(gap)
+      and gap.low <= chance.gap.low < chance.gap.high <= gap.high
+  }
+
+  // Any reading in that range gives exactly that score.
+  claim every later: Plan {
+    if result is some(chance) and is_remeasured(plan.job, at, chance.gap, later.job) {
+      later.score() == chance.score
+    }
+  }
+
+  // No closer reading does better, and none that's wider does as well. If there's no chance, none
+  // gains anything.
+  claim every later: Plan {
+    if plan.job.valves[at].gap() is :between(gap)
+        and is_remeasured(plan.job, at, gap.span(), later.job)
+        and later.job.valves[at].gap() is :between(reading) {
+      if result is some(chance) {
+        chance.score <= later.score()
+          and (chance.score < later.score() or width(reading.span()) <= width(chance.gap))
+      } else {
+        plan.score() <= later.score()
+      }
+    }
+  }
+
   hopes = hopes_for(plan.job, at).sorted_by(hope => hope.gap.low - hope.gap.high)
-  if hopes.is_empty() { return none }
+  prove are_all_hopes(plan.job, at, hopes)
 
   // A valve takes only one choice, so a single plan can try all of its hopes at once.
-  best = score_with(plan.job, at, hopes)
+  best = if hopes.is_empty() { plan.score() } else { score_with(plan.job, at, hopes) }
+  prove is_hoped(plan.job, at, hopes, plan.choices)
+  proof no_reading_does_better(plan.job, at, hopes, best)
   if best == plan.score() { return none }
 
-  // The hope that we want ends the shortest run of the widest ones that does as well.
-  counts = List.filled_by(hopes.size, index => index + 1)
-  index = counts.partition_point(count => score_with(plan.job, at, hopes[..count]) > best)
+  index = first_that_reaches(plan.job, at, hopes, best)
+  proof reading_delivers(plan.job, at, hopes, index, best)
+  proof wider_reading_does_worse(plan.job, at, hopes, index, best)
   Chance { gap: hopes[index].gap, score: best }
+}
+
+// The position of the hope that ends the shortest run of them that reaches `target`.
+fn first_that_reaches(job: Job, at: Size, hopes: [Hope], target: Score) -> Size {
+  proved require hopes.size > 0, reaches(job, at, hopes, target), not reaches(job, at, [], target)
+  claim result < hopes.size
+  claim reaches(job, at, hopes[..result + 1], target)
+    and not reaches(job, at, hopes[..result], target)
+
+  var too_few = 0, enough = hopes.size
+  while too_few + 1 < enough {
+    invariant 0 <= too_few < enough <= hopes.size
+    invariant reaches(job, at, hopes[..enough], target)
+      and not reaches(job, at, hopes[..too_few], target)
+
+    count = (too_few + enough) / 2
+    if score_with(job, at, hopes[..count]) > target { too_few = count } else { enough = count }
+  }
+
+  too_few
 }
 
 // The best score if the valve `at` had these hopes as well as its choices.
 fn score_with(job: Job, at: Size, hopes: [Hope]) -> Score {
+  claim reaches(job, at, hopes, result)
+  claim is_floor(job, at, hopes, result)
+
   var menus = job.menus()
   menus[at] += hopes.map(hope => hope.choice)
-  score(best_from(job, menus))
+  choices = best_from(job, menus)
+  prove is_hoped(job, at, hopes, choices)
+  prove every other: List<Choice> {
+    if is_hoped(job, at, hopes, other) { follows(menus, other) }
+  }
+
+  score(choices)
 }
 
 fn hopes_for(job: Job, at: Size) -> List<Hope> {
+  require at < job.valves.size
+  claim every hope in result { is_real(job, at, hope) }
+  claim every choice: Choice { foresees(job, at, result, choice) }
+
   valve = job.valves[at]
   :between(measured) = valve.gap() else return []
   gap = measured.span()
@@ -46,8 +132,40 @@ fn hopes_for(job: Job, at: Size) -> List<Hope> {
   }
 
   for shim in 0..job.shim_count() {
+    invariant foresees(job, at, hopes, :keep)
+    invariant every done in 0..shim { foresees(job, at, hopes, :reuse(done)) }
+
     if shim != at and suited_part(valve, gap, job.shim(shim).thickness.span()) is some(part) {
       hopes.push(Hope { choice: :reuse(shim), gap: part })
+    }
+  }
+
+  for line, sizes in job.shop {
+    invariant foresees(job, at, hopes, :keep)
+    invariant every shim in 0..job.shim_count() { foresees(job, at, hopes, :reuse(shim)) }
+    invariant every shim: NewShim {
+      if shop.is_sold(job.shop[..line], shim) { foresees(job, at, hopes, :buy(shim)) }
+    }
+
+    shim = likeliest_size(valve, gap, sizes) else continue
+    if suited_part(valve, gap, shim.thickness()) is some(part) {
+      hopes.push(Hope { choice: :buy(shim), gap: part })
+    } else {
+      prove suited_width(valve, gap, shim.thickness()) <= 0 or job.allows(at, :buy(shim))
+    }
+  }
+
+  hopes
+}
+
+// The shim on one shop line that suits the most of the measured gap.
+fn likeliest_size(valve: Valve, gap: Span, sizes: Sizes) -> NewShim? {
+  claim if result is some(shim) { sizes.has(shim) }
+  claim every other: NewShim {
+    if sizes.has(other) and suited_width(valve, gap, other.thickness()) > 0 {
+      result is some(shim)
+        and suited_width(valve, gap, other.thickness())
+          <= suited_width(valve, gap, shim.thickness())
     }
   }
 
@@ -57,14 +175,7 @@ fn hopes_for(job: Job, at: Size) -> List<Hope> {
     high: gap.high + valve.shim.thickness.high - valve.clearance.low,
   }
 
-  for sizes in job.shop {
-    if shop.best_within([sizes], possible) is some(shim)
-        and suited_part(valve, gap, shim.thickness()) is some(part) {
-      hopes.push(Hope { choice: :buy(shim), gap: part })
-    }
-  }
-
-  hopes
+  shop.best_within([sizes], possible)
 }
 
 // The part of the measured gap for which another shim would be safe, if that's only a part.

@@ -1,0 +1,191 @@
+// Why the hopes account for every closer reading. A reading only changes which choices its own
+// valve has, so a plan that's made after one is a plan for the old job with one hope come true.
+part of recheck
+
+// Whether another shim would be safe in a valve whose gap was in `reading`.
+spec fn suits(valve: Valve, reading: Span, thickness: Span) -> Bool {
+  reading.low + valve.shim.thickness.low - thickness.high >= valve.clearance.low
+    and reading.high + valve.shim.thickness.high - thickness.low <= valve.clearance.high
+}
+
+// How much of `gap` another shim would be safe for. It's negative if that's none of it.
+spec fn suited_width(valve: Valve, gap: Span, thickness: Span) -> Int {
+  low = valve.clearance.low.units - valve.shim.thickness.low.units + thickness.high.units
+  high = valve.clearance.high.units - valve.shim.thickness.high.units + thickness.low.units
+  min(gap.high.units, high) - max(gap.low.units, low)
+}
+
+// Whether a choice would put a valve in tolerance, if its gap was in `reading`.
+spec fn would_solve(job: Job, at: Size, reading: Span, choice: Choice) -> Bool {
+  at < job.valves.size and match choice {
+    :keep => job.valves[at].clearance.span().contains(reading)
+    :unsolved => false
+    :reuse(shim) => shim != at
+      and shim < job.shim_count()
+      and suits(job.valves[at], reading, job.shim(shim).thickness.span())
+    :buy(shim) => shop.is_sold(job.shop, shim) and suits(job.valves[at], reading, shim.thickness())
+  }
+}
+
+spec fn is_closer(job: Job, at: Size, reading: Span) -> Bool {
+  at < job.valves.size
+    and job.valves[at].gap() is :between(gap)
+    and gap.low <= reading.low < reading.high <= gap.high
+}
+
+spec fn is_like(a: Choice, b: Choice) -> Bool { a == b or (a is :buy(_) and b is :buy(_)) }
+
+// Whether the valve has a choice like this already, or a hope like it that's at least as wide.
+spec fn is_foreseen(job: Job, at: Size, hopes: [Hope], reading: Span, choice: Choice) -> Bool {
+  (any known: Choice { is_like(known, choice) and job.allows(at, known) }) or any hope in hopes {
+    is_like(hope.choice, choice) and width(reading) <= width(hope.gap)
+  }
+}
+
+spec fn is_real(job: Job, at: Size, hope: Hope) -> Bool {
+  is_closer(job, at, hope.gap) and would_solve(job, at, hope.gap, hope.choice)
+}
+
+spec fn foresees(job: Job, at: Size, hopes: [Hope], choice: Choice) -> Bool {
+  every reading: Span {
+    if is_closer(job, at, reading) and would_solve(job, at, reading, choice) {
+      is_foreseen(job, at, hopes, reading, choice)
+    }
+  }
+}
+
+spec fn are_all_hopes(job: Job, at: Size, hopes: [Hope]) -> Bool {
+  (every hope in hopes { is_real(job, at, hope) })
+    and every choice: Choice { foresees(job, at, hopes, choice) }
+}
+
+// Whether these choices would be sound if the valve `at` had these hopes too.
+spec fn is_hoped(job: Job, at: Size, hopes: [Hope], choices: [Choice]) -> Bool {
+  choices.size == job.valves.size and uses_shims_once(choices) and every valve, choice in choices {
+    job.allows(valve, choice) or (valve == at and any hope in hopes { hope.choice == choice })
+  }
+}
+
+spec fn reaches(job: Job, at: Size, hopes: [Hope], target: Score) -> Bool {
+  any choices: List<Choice> {
+    is_hoped(job, at, hopes, choices) and score(choices) <= target
+  }
+}
+
+spec fn is_floor(job: Job, at: Size, hopes: [Hope], floor: Score) -> Bool {
+  every choices: List<Choice> {
+    if is_hoped(job, at, hopes, choices) { floor <= score(choices) }
+  }
+}
+
+// A new reading changes nothing at the other valves, and only adds choices at its own.
+proof fn reading_changes_one_valve(job: Job, at: Size, range: Span, later: Job) {
+  require is_remeasured(job, at, range, later)
+  claim every valve in 0..job.valves.size {
+    every choice: Choice {
+      valve == at or later.allows(valve, choice) == job.allows(valve, choice)
+    }
+  }
+
+  claim every choice: Choice {
+    if later.valves[at].gap() is :between(reading) and choice is not :unsolved {
+      later.allows(at, choice) == would_solve(job, at, reading.span(), choice)
+    }
+  }
+}
+
+proof fn like_choice_stands_in(choices: List<Choice>, at: Size, like: Choice) {
+  require at < choices.size, is_like(like, choices[at]), uses_shims_once(choices)
+  claim uses_shims_once(choices.with_item_at(at, like))
+  claim score(choices.with_item_at(at, like)) == score(choices)
+}
+
+// The first `count` hopes do as well as the plan after a reading, if the rest are narrower than it.
+proof fn later_plan_is_reached(
+  job: Job,
+  at: Size,
+  hopes: [Hope],
+  count: Size,
+  reading: Span,
+  later: Plan,
+) {
+  require are_all_hopes(job, at, hopes), count <= hopes.size
+  require is_closer(job, at, reading), is_remeasured(job, at, reading, later.job)
+  require later.job.valves[at].gap() is :between(gap) and gap.span() == reading
+  require every hope in hopes[count..] { width(hope.gap) < width(reading) }
+  claim reaches(job, at, hopes[..count], later.score())
+
+  reading_changes_one_valve(job, at, reading, later.job)
+  choice = later.choices[at]
+  prove later.job.allows(at, choice)
+  prove if choice is :unsolved { job.allows(at, choice) }
+  prove is_foreseen(job, at, hopes, reading, choice)
+  prove any like: Choice {
+    is_like(like, choice)
+      and (job.allows(at, like) or any hope in hopes[..count] { hope.choice == like })
+  }
+
+  prove every like: Choice {
+    if is_like(like, choice)
+        and (job.allows(at, like) or any hope in hopes[..count] { hope.choice == like }) {
+      reaches(job, at, hopes[..count], later.score())
+    }
+  } by {
+    like_choice_stands_in(later.choices, at, like)
+    prove is_hoped(job, at, hopes[..count], later.choices.with_item_at(at, like))
+  }
+}
+
+proof fn no_reading_does_better(job: Job, at: Size, hopes: [Hope], floor: Score) {
+  require at < job.valves.size, are_all_hopes(job, at, hopes), is_floor(job, at, hopes, floor)
+  claim every later: Plan {
+    if job.valves[at].gap() is :between(gap) and is_remeasured(job, at, gap.span(), later.job) {
+      floor <= later.score()
+    }
+  } by {
+    if job.valves[at].gap() is :between(gap)
+        and is_remeasured(job, at, gap.span(), later.job)
+        and later.job.valves[at].gap() is :between(reading) {
+      later_plan_is_reached(job, at, hopes, hopes.size, reading.span(), later)
+    }
+  }
+}
+
+proof fn wider_reading_does_worse(job: Job, at: Size, hopes: [Hope], index: Size, target: Score) {
+  require at < job.valves.size, are_all_hopes(job, at, hopes), index < hopes.size
+  require every hope in hopes[index..] { width(hope.gap) <= width(hopes[index].gap) }
+  require not reaches(job, at, hopes[..index], target)
+  claim every later: Plan {
+    if job.valves[at].gap() is :between(gap)
+        and is_remeasured(job, at, gap.span(), later.job)
+        and later.job.valves[at].gap() is :between(reading)
+        and width(reading.span()) > width(hopes[index].gap) {
+      target < later.score()
+    }
+  } by {
+    if later.job.valves[at].gap() is :between(reading) {
+      later_plan_is_reached(job, at, hopes, index, reading.span(), later)
+    }
+  }
+}
+
+// If a score takes one more hope to reach, its plan uses that hope, and is sound once it comes
+// true.
+proof fn reading_delivers(job: Job, at: Size, hopes: [Hope], index: Size, target: Score) {
+  require index < hopes.size, is_real(job, at, hopes[index])
+  require reaches(job, at, hopes[..index + 1], target), not reaches(job, at, hopes[..index], target)
+  claim every later: Plan {
+    if is_remeasured(job, at, hopes[index].gap, later.job) { later.score() <= target }
+  } by {
+    reading_changes_one_valve(job, at, hopes[index].gap, later.job)
+    prove every choices: List<Choice> {
+      if is_hoped(job, at, hopes[..index + 1], choices) and score(choices) <= target {
+        later.score() <= target
+      }
+    } by {
+      prove not is_hoped(job, at, hopes[..index], choices)
+      prove choices[at] == hopes[index].choice
+      prove is_sound(later.job, choices)
+    }
+  }
+}
