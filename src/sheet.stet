@@ -3,12 +3,11 @@ import printf
 import ./job { Job, max_valves }
 import ./lengths { Length, Lengths, Measurement }
 import ./shop { Sizes, usual_sizes }
+import ./spares { Stock }
 import ./valve { Shim, Valve }
 
 // `line` is none if the mistake is in the sheet as a whole.
 pub data Mistake { message: Text, line: Int? = none }
-
-type Stock { shim: Shim, count: Size }
 
 // What has been read so far.
 type Sheet {
@@ -33,9 +32,8 @@ pub fn read(text: Str) -> Job {
     fail Mistake { message: "the sheet has more than {max_valves.with_commas()} valves" }
   }
 
-  // No plan can use more spares of one size than there are valves.
-  spares = sheet.spares.flat_map(stock => List.filled(min(stock.count, valves.size), stock.shim))
-  Job { valves, spares, shop: if sheet.shop.is_empty() { [usual_sizes] } else { sheet.shop } }
+  shop: List<Sizes> = if sheet.shop.is_empty() { [usual_sizes] } else { sheet.shop }
+  spares.job_with(valves, sheet.spares, shop)
 }
 
 fn Sheet.add_line(edit self, words: [Str]) {
