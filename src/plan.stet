@@ -8,6 +8,7 @@
 part proofs/best
 
 import ./job { Choice, Job, Score, is_on, score }
+import ./lengths { Mm }
 import ./matching
 
 // No physical shim ends up in two valves.
@@ -50,6 +51,34 @@ pub proof fn every_shim_is_on_the_bench(plan: Plan, at: Size, shim: Size) {
   claim shim < plan.job.valves.size + plan.job.spares.size
   claim if shim < plan.choices.size { plan.choices[shim] is :reuse(_) | :buy(_) }
   claim every other, choice in plan.choices { other == at or choice != :reuse(shim) }
+}
+
+// Unless a valve is reported as unsolved, its gap ends up in tolerance, whatever it really was and
+// whatever the two shims really measure. This reads the measurements themselves, so a slip in
+// `Job.shim` or `NewShim.thickness` can't hide a bad gap.
+pub proof fn every_gap_ends_in_tolerance(plan: Plan, at: Size, gap: Mm, removed: Mm, fitted: Mm) {
+  require at < plan.job.valves.size
+
+  spec valves = plan.job.valves
+  spec valve = valves[at]
+
+  require valve.could_have(gap), valve.shim.thickness.low <= removed <= valve.shim.thickness.high
+  require match plan.choices[at] {
+    :unsolved => false
+    :keep => fitted == removed
+    :reuse(number) => {
+      shim = if number < valves.size {
+        valves[number].shim
+      } else {
+        plan.job.spares[number - valves.size]
+      }
+
+      shim.thickness.low <= fitted <= shim.thickness.high
+    }
+    :buy(shim) => shim.size - shim.error <= fitted <= shim.size + shim.error
+  }
+
+  claim valve.clearance.low <= gap + removed - fitted <= valve.clearance.high
 }
 
 pub fn Plan.new(job: Job) -> Plan {

@@ -98,6 +98,20 @@ pub fn Valve.accepts(self, thickness: Span) -> Bool {
 pub fn Valve.gap_with(self, thickness: Span) -> Span? {
   claim if @accepts(thickness) { result is some(after) and @clearance.span().contains(after) }
 
+  // It leaves out no gap that could really come about.
+  claim every width: Mm {
+    every removed: Mm {
+      every fitted: Mm {
+        if result is some(after)
+            and @could_have(width)
+            and is_in(removed, @shim.thickness.low, @shim.thickness.high)
+            and is_in(fitted, thickness.low, thickness.high) {
+          after.low <= width + removed - fitted <= after.high
+        }
+      }
+    }
+  }
+
   :between(gap) = @gap() else return none
   Span {
     low: gap.low + @shim.thickness.low - thickness.high,
