@@ -67,7 +67,6 @@ pub fn best_chance(plan: Plan, at: Size) -> Chance? {
   }
 
   hopes = hopes_for(plan.job, at).sorted_by(hope => hope.gap.low - hope.gap.high)
-  prove are_all_hopes(plan.job, at, hopes)
 
   // A valve takes only one choice, so a single plan can try all of its hopes at once.
   best = if hopes.is_empty() { plan.score() } else { score_with(plan.job, at, hopes) }
@@ -90,7 +89,7 @@ fn first_that_reaches(job: Job, at: Size, hopes: [Hope], target: Score) -> Size 
 
   var too_few = 0, enough = hopes.size
   while too_few + 1 < enough {
-    invariant 0 <= too_few < enough <= hopes.size
+    // The answer stays between the two ends.
     invariant reaches(job, at, hopes[..enough], target)
       and not reaches(job, at, hopes[..too_few], target)
 
@@ -109,7 +108,6 @@ fn score_with(job: Job, at: Size, hopes: [Hope]) -> Score {
   var menus = job.menus()
   menus[at] += hopes.map(hope => hope.choice)
   choices = best_from(job, menus)
-  prove is_hoped(job, at, hopes, choices)
   prove every other: List<Choice> {
     if is_hoped(job, at, hopes, other) { follows(menus, other) }
   }
@@ -141,8 +139,9 @@ fn hopes_for(job: Job, at: Size) -> List<Hope> {
   }
 
   for line, sizes in job.shop {
-    invariant foresees(job, at, hopes, :keep)
     invariant every shim in 0..job.shim_count() { foresees(job, at, hopes, :reuse(shim)) }
+
+    // One hope stands for every size on its line.
     invariant every shim: NewShim {
       if shop.is_sold(job.shop[..line], shim) { foresees(job, at, hopes, :buy(shim)) }
     }

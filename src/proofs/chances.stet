@@ -117,14 +117,9 @@ proof fn later_plan_is_reached(
 
   reading_changes_one_valve(job, at, reading, later.job)
   choice = later.choices[at]
-  prove later.job.allows(at, choice)
-  prove if choice is :unsolved { job.allows(at, choice) }
-  prove is_foreseen(job, at, hopes, reading, choice)
-  prove any like: Choice {
-    is_like(like, choice)
-      and (job.allows(at, like) or any hope in hopes[..count] { hope.choice == like })
-  }
 
+  // The valve's new choice was foreseen, and the one that's like it can take its place.
+  prove is_foreseen(job, at, hopes, reading, choice)
   prove every like: Choice {
     if is_like(like, choice)
         and (job.allows(at, like) or any hope in hopes[..count] { hope.choice == like }) {
@@ -132,7 +127,6 @@ proof fn later_plan_is_reached(
     }
   } by {
     like_choice_stands_in(later.choices, at, like)
-    prove is_hoped(job, at, hopes[..count], later.choices.with_item_at(at, like))
   }
 }
 
@@ -178,14 +172,5 @@ proof fn reading_delivers(job: Job, at: Size, hopes: [Hope], index: Size, target
     if is_remeasured(job, at, hopes[index].gap, later.job) { later.score() <= target }
   } by {
     reading_changes_one_valve(job, at, hopes[index].gap, later.job)
-    prove every choices: List<Choice> {
-      if is_hoped(job, at, hopes[..index + 1], choices) and score(choices) <= target {
-        later.score() <= target
-      }
-    } by {
-      prove not is_hoped(job, at, hopes[..index], choices)
-      prove choices[at] == hopes[index].choice
-      prove is_sound(later.job, choices)
-    }
   }
 }

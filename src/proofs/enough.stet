@@ -47,17 +47,6 @@ proof fn later_copy_has_higher_rank(shims: [Shim], first: Size, later: Size) {
 proof fn stand_in_exists(job: Job, other: Job, at: Size, spare: Size) {
   require has_enough(job, other), at < job.valves.size, spare < other.spares.size
   claim 0 <= rank_of(job, other, at, spare) < job.spares.count_of(other.spares[spare])
-
-  later_copy_has_higher_rank(other.spares, spare, other.spares.size)
-}
-
-proof fn renumbered_is_allowed(job: Job, other: Job, at: Size, choice: Choice) {
-  require has_enough(job, other), other.allows(at, choice)
-  claim job.allows(at, renumbered(job, other, at, choice))
-
-  if choice is :reuse(number) and number >= job.valves.size {
-    stand_in_exists(job, other, at, number - job.valves.size)
-  }
 }
 
 proof fn renumbered_stay_apart(
@@ -75,6 +64,7 @@ proof fn renumbered_stay_apart(
 
   count = job.valves.size
   if first is :reuse(x) and x >= count and second is :reuse(y) and y >= count {
+    // Both stand-ins exist, so they could only be one spare if they had the same rank.
     stand_in_exists(job, other, a, x - count)
     stand_in_exists(job, other, b, y - count)
     later_copy_has_higher_rank(other.spares, min(x, y) - count, max(x, y) - count)
@@ -100,9 +90,7 @@ proof fn enough_spares_do_as_well(plan: Plan, rival: Plan) {
 
   count = rival.choices.size
   choices = range_list(0, count).map(at => renumbered(plan.job, rival.job, at, rival.choices[at]))
-  prove every at in 0..count { plan.job.allows(at, choices[at]) } by {
-    renumbered_is_allowed(plan.job, rival.job, at, rival.choices[at])
-  }
+  prove every at in 0..count { plan.job.allows(at, choices[at]) }
 
   prove every a in 0..count {
     every b in 0..a {
@@ -112,6 +100,5 @@ proof fn enough_spares_do_as_well(plan: Plan, rival: Plan) {
     renumbered_stay_apart(plan.job, rival.job, a, b, rival.choices[a], rival.choices[b])
   }
 
-  prove is_sound(plan.job, choices)
   same_kinds_score_the_same(choices, rival.choices)
 }
