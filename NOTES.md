@@ -19,6 +19,7 @@
 5. A valve that can't be put in tolerance is reported, and its shim stays where it is.
 6. Mixing inches and millimeters never changes a measurement, and a printed gap is never narrower
    than the real range.
+7. A reading within the range that I'm told to aim for gives the gain that I was promised.
 
 ## Other rules
 - A gap is between the thickest gauge that went in and the thinnest that didn't. It may touch the

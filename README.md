@@ -52,20 +52,36 @@ Python's decimal module (src/lengths.py) converts the ranges, and the rest is St
 the measurements as they were read, in millimeters.
 
 **Proved**
-- A valve is only given a shim, or listed to leave alone, if its gap will be in tolerance for every
-  width that agrees with its gauges and every thickness in the shims' ranges.
-- Only sizes that the shop sells are bought.
+- The plan only gives a valve a shim, or leaves it alone as good, if its gap will be in tolerance for
+  every width that agrees with its gauges and every thickness in the shims' ranges.
+- The range that's worked out for "Gap after" leaves out no gap that the swap could give.
+- Only sizes that the shop sells are bought. Of those that are safe, it's the one that leaves the gap
+  nearest the middle of its clearance, and the thinner of two that tie.
+- The planner is given no more of a spare than you have. It's given at most one for each valve from
+  a count such as `x99`, and the rest couldn't have made a better plan.
 
-**Checked on every run,** by a check that's proved to be enough. If it failed, the program would stop
-without printing a plan.
+**Checked on every run,** by a check that's proved to be enough. The printed plan has to pass it, and
+so does each plan behind the list to measure again. If one failed, the program would stop without
+printing anything.
 - No shim is put in two valves, or taken from a valve that isn't getting another.
 - No safe plan leaves fewer valves unsolved. None that solves as many needs fewer purchases, and none
   that also buys as few disturbs fewer valves. So an engine that's in tolerance is left alone.
+- If one gap is measured again, any reading within the range that's named gives exactly the gain
+  that's named. No other reading inside the old gap gains more, and no wider one gains as much. If a
+  gap has a range and isn't listed, no reading inside it gains anything. Nothing is promised for a
+  reading that falls outside the old gap, or for two new readings together.
 
 **Only tested**
-- Reading the sheet, converting between inches and millimeters, and printing the lists.
-- That the search always finds a plan that passes the check. Small engines are compared with a model
-  that tries every plan.
-- The list of gaps to measure again, which is compared with that model too.
+- Reading the sheet, and converting between inches and millimeters.
+- Printing. The proofs stop at the plan's numbers, so they don't cover rounding to inches, the words
+  for a gain, naming a shim's `within`, listing the valves whose gauges give no range, or the exit
+  code.
+- That the search always finds a plan that passes the check.
+
+Those are tested on drawn sheets with mixed units, counted spares, several shop lines and unsolved
+valves. For small engines, the plan and the list to measure again are compared with a model that tries
+every plan and every closer reading (src/model.tests). For up to 256 valves, test/large.py carries
+out the printed lists and compares their counts with the best that another algorithm finds. For up to
+16, it also takes each reading that's asked for.
 
 An engine with 64 valves and 500 spares takes under a second. One with 1,000 valves takes a minute.
