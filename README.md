@@ -79,9 +79,9 @@ printing anything.
 - That the search always finds a plan that passes the check.
 
 Those are tested on drawn sheets with mixed units, counted spares, several shop lines and unsolved
-valves. For small engines, the plan and the list to measure again are compared with a model that tries
-every plan and every closer reading (src/model.tests). For up to 256 valves, test/large.py carries
-out the printed lists and compares their counts with the best that another algorithm finds. For up to
-16, it also takes each reading that's asked for.
+valves. For small engines, the plan and the list to measure again are compared with a model that
+tries every plan and every closer reading (src/model.tests). For up to 256 valves, test/large.py
+carries out the printed lists and compares their counts with the best that another algorithm finds.
+For up to 16, it also takes each reading that's asked for.
 
 An engine with 64 valves and 500 spares takes under a second. One with 1,000 valves takes a minute.

@@ -96,7 +96,8 @@ pub fn Plan.new(job: Job) -> Plan {
 
 pub fn Plan.score(self) -> Score { score(@choices) }
 
-// Picks one choice from each valve's menu, for the best score.
+// Picks one choice from each valve's menu, for the best score. There has to be some way to serve
+// every valve, as there is if each may keep its own shim.
 pub fn best_from(job: Job, menus: [List<Choice>]) -> List<Choice> {
   require menus.size == job.valves.size
   claim result.size == menus.size and uses_shims_once(result)
