@@ -130,6 +130,12 @@ test "each gap that's worth measuring again has its reason" {
       """)
 }
 
+test "a sliver that would also save a swap doesn't hide a wide reading that saves the purchase" {
+  // The spare suits a gap from 0.06mm up. The valve's own shim only suits 0.1000-0.1016mm.
+  expect report_for("valve a c shim 2.75mm go 0.002in no-go 0.004in\nspares 2.71mm")
+    .ends_with("  a: a reading within 0.0024-0.0040in would save 1 purchase\n")
+}
+
 fn gain_in_words(now: Tally, best: Tally) -> Text {
   (solved, unbought, unswapped) = (now.0 - best.0, now.1 - best.1, now.2 - best.2)
   if solved > 0 { return "solve {solved.with_noun("more valve")}" }
