@@ -21,6 +21,8 @@ pub data Garage { valves: List<ModelValve>, spares: List<Spare>, shop: List<Shop
 // Unsolved valves, purchases and valves disturbed.
 pub type Tally = (Int, Int, Int)
 
+pub const no_gain: Tally = (0, 0, 0)
+
 fn hundredths_range(low: Int, high: Int) -> Range {
   Range { low: low * hundredth, high: high * hundredth }
 }
@@ -168,26 +170,26 @@ fn Garage.scores(self, shims: [Range], on_sale: [Range], at: Int, taken: List<In
   scores
 }
 
-// The best score, once a new reading has put one valve's gap from `low` to `high`.
-pub fn Garage.score_if(self, at: Size, low: Int, high: Int) -> Tally {
+// How far the first count to change would fall, if a new reading put one valve's gap from `low` to
+// `high`. The other counts are 0.
+pub fn Garage.gain_if(self, at: Size, low: Int, high: Int) -> Tally {
   var remeasured = copy self
   remeasured.valves[at] = @valves[at].reading(low, high)
-  remeasured.best_score()
+  (now, later) = (@best_score(), remeasured.best_score())
+  falls = [(now.0 - later.0, 0, 0), (0, now.1 - later.1, 0), (0, 0, now.2 - later.2)]
+  falls.first_where(fall => fall != no_gain) else no_gain
 }
 
-// The best score that any reading inside a valve's gap gives, and the width of the widest that
-// gives it. That's 0 if the gauges give no range.
+// The most that any reading inside a valve's gap gains, and the width of the widest that gains it.
+// That's 0 if the gauges give no range.
 pub fn Garage.best_reading(self, at: Size) -> (Tally, Int) {
-  var best = @best_score(), widest = 0
+  var best = (no_gain, 0)
   edges = @edges(at)
   for index, high in edges {
-    for low in edges[..index] {
-      score = @score_if(at, low, high)
-      if (score, low - high) < (best, -widest) { (best, widest) = (score, high - low) }
-    }
+    for low in edges[..index] { best = max(best, (@gain_if(at, low, high), high - low)) }
   }
 
-  (best, widest)
+  best
 }
 
 // The ends of a valve's gap, and each width between them at which anything starts or stops suiting

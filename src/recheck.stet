@@ -10,8 +10,24 @@ import ./valve { Valve }
 
 pub spec fn width(range: Span) -> Int { range.high.units - range.low.units }
 
-// If a new reading lies within `gap`, the best plan has this score.
-pub data Chance { gap: Span, score: Score }
+// What the mechanic is told that a new reading would do for him. Only the first count that changes
+// is given, so the others are 0. Gains compare by their fields, in order.
+pub data Gain { solved: Int = 0, purchases: Int = 0, swaps: Int = 0 }
+
+Gain is Ordered
+
+pub fn gain(before: Score, after: Score) -> Gain {
+  if after.unsolved != before.unsolved {
+    Gain { solved: before.unsolved - after.unsolved }
+  } else if after.purchases != before.purchases {
+    Gain { purchases: before.purchases - after.purchases }
+  } else {
+    Gain { swaps: before.disturbed - after.disturbed }
+  }
+}
+
+// If a new reading lies within `gap`, the best plan has this gain.
+pub data Chance { gap: Span, gain: Gain }
 
 // A choice that isn't safe yet, but would be if a new reading lay within `gap`.
 data Hope { choice: Choice, gap: Span }
@@ -39,27 +55,27 @@ pub fn best_chance(plan: Plan, at: Size) -> Chance? {
 
   // It's a real gain, and the range is a part of the gap that two gauges could show.
   claim if result is some(chance) {
-    chance.score < plan.score()
+    chance.gain > Gain {}
       and plan.job.valves[at].gap() is :between(gap)
       and gap.low <= chance.gap.low < chance.gap.high <= gap.high
   }
 
-  // Any reading in that range gives exactly that score.
+  // Any reading in that range gives exactly that gain.
   claim every later: Plan {
     if result is some(chance) and is_remeasured(plan.job, at, chance.gap, later.job) {
-      later.score() == chance.score
+      gain(plan.score(), later.score()) == chance.gain
     }
   }
 
-  // No closer reading does better, and none that's wider does as well. If there's no chance, none
+  // No closer reading gains more, and none that's wider gains as much. If there's no chance, none
   // gains anything.
   claim every later: Plan {
     if plan.job.valves[at].gap() is :between(gap)
         and is_remeasured(plan.job, at, gap.span(), later.job)
         and later.job.valves[at].gap() is :between(reading) {
       if result is some(chance) {
-        chance.score <= later.score()
-          and (chance.score < later.score() or width(reading.span()) <= width(chance.gap))
+        (gain(plan.score(), later.score()), width(reading.span()))
+          <= (chance.gain, width(chance.gap))
       } else {
         plan.score() <= later.score()
       }
@@ -77,7 +93,7 @@ pub fn best_chance(plan: Plan, at: Size) -> Chance? {
   index = first_that_reaches(plan.job, at, hopes, best)
   proof reading_delivers(plan.job, at, hopes, index, best)
   proof wider_reading_does_worse(plan.job, at, hopes, index, best)
-  Chance { gap: hopes[index].gap, score: best }
+  Chance { gap: hopes[index].gap, gain: gain(plan.score(), best) }
 }
 
 // The position of the hope that ends the shortest run of them that reaches `target`.

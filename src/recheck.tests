@@ -1,21 +1,19 @@
-import ./model { Garage, Tally, nanometers }
+import ./model { Garage, nanometers, no_gain }
 import ./samples { job_of, measured }
 
 test "a gap that straddles a limit may not need its swap" {
   expect best_chance(Plan(job_of([measured(2.75, 0.08, 0.13)])), 0)
-    == Chance { gap: Span { low: 0.1, high: 0.13 }, score: score([:keep]) }
+    == Chance { gap: Span { low: 0.1, high: 0.13 }, gain: Gain { purchases: 1 } }
 }
 
 test "of two spares that might save a purchase, the likelier is named" {
   expect best_chance(Plan(job_of([measured(2.75, 0.03, 0.08)], [2.72, 2.69, 2.5])), 0)
-    == Chance { gap: Span { low: 0.04, high: 0.08 }, score: score([:reuse(2)]) }
+    == Chance { gap: Span { low: 0.04, high: 0.08 }, gain: Gain { purchases: 1 } }
 }
 
 test "a gap isn't worth measuring if no answer would help" {
   expect best_chance(Plan(job_of([measured(2.75, 0.05, 0.1)], [2.65, 2.72])), 0) is none
 }
-
-fn tally(score: Score) -> Tally { (score.unsolved, score.purchases, score.disturbed) }
 
 // Returns how many of the garage's gaps are worth measuring again.
 fn compare_with_model(garage: Garage) -> Size {
@@ -24,15 +22,16 @@ fn compare_with_model(garage: Garage) -> Size {
   for at in 0..garage.valves.size {
     (best, widest) = garage.best_reading(at)
     chance = best_chance(plan, at) else {
-      expect best == tally(plan.score())
+      expect best == no_gain
       continue
     }
 
-    expect tally(chance.score) == best and chance.score < plan.score()
+    Gain { solved, purchases, swaps } = chance.gain
+    expect (solved, purchases, swaps) == best and best > no_gain
 
     // The whole range that's named has to deliver what's promised, and no wider one may.
     (low, high) = (nanometers(chance.gap.low), nanometers(chance.gap.high))
-    expect garage.score_if(at, low, high) == best and high - low == widest
+    expect garage.gain_if(at, low, high) == best and high - low == widest
     chance_count += 1
   }
 

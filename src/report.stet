@@ -1,9 +1,9 @@
 // Writes a plan out for the mechanic. A gap is shown in its gauge's unit, and a shim in its own.
 import unicode
-import ./job { Job, Score }
+import ./job { Job }
 import ./lengths { Lengths, Measurement, Span }
 import ./plan { Plan }
-import ./recheck
+import ./recheck { Gain }
 import ./shop { NewShim, usual_sizes }
 import ./valve { Valve }
 
@@ -108,18 +108,18 @@ fn recheck_advice(plan: Plan, at: Size) -> Text? {
     :between(gap) => {
       chance = try recheck.best_chance(plan, at)
       range = Lengths.show(chance.gap, gap.unit, :inward)
-      "a reading within {range} would {gain(plan.score(), chance.score)}"
+      "a reading within {range} would {gain_text(chance.gain)}"
     }
   }
 }
 
-fn gain(before: Score, after: Score) -> Text {
-  if after.unsolved < before.unsolved {
-    "solve {(before.unsolved - after.unsolved).with_noun("more valve")}"
-  } else if after.purchases < before.purchases {
-    "save {(before.purchases - after.purchases).with_noun("purchase")}"
+fn gain_text(gain: Gain) -> Text {
+  if gain.solved > 0 {
+    "solve {gain.solved.with_noun("more valve")}"
+  } else if gain.purchases > 0 {
+    "save {gain.purchases.with_noun("purchase")}"
   } else {
-    "save {(before.disturbed - after.disturbed).with_noun("swap")}"
+    "save {gain.swaps.with_noun("swap")}"
   }
 }
 

@@ -1,5 +1,5 @@
 import random
-import ./model { Tally, nanometers }
+import ./model { Tally, nanometers, no_gain }
 import ./sheet
 
 fn report_for(lines: Str) -> Text { write(Plan(sheet.read("clearance c 0.10-0.20mm\n{lines}"))) }
@@ -136,8 +136,8 @@ test "a sliver that would also save a swap doesn't hide a wide reading that save
     .ends_with("  a: a reading within 0.0024-0.0040in would save 1 purchase\n")
 }
 
-fn gain_in_words(now: Tally, best: Tally) -> Text {
-  (solved, unbought, unswapped) = (now.0 - best.0, now.1 - best.1, now.2 - best.2)
+fn gain_in_words(fall: Tally) -> Text {
+  (solved, unbought, unswapped) = fall
   if solved > 0 { return "solve {solved.with_noun("more valve")}" }
   if unbought > 0 {
     "save {unbought.with_noun("purchase")}"
@@ -151,18 +151,17 @@ test "each printed range gives the printed gain in the model, though inches are 
   for seed in 500..800 {
     garage = model.mixed_garage(u64(seed), 1 + seed % 4)
     printed = recheck_list(Plan(garage.job()))
-    now = garage.best_score()
     for at in 0..garage.valves.size {
       (best, widest) = garage.best_reading(at)
       advice = printed.lines().filter_map(line => line.strip_prefix("  v{at}: a reading within "))
-      expect advice.size == if best < now { 1 } else { 0 }
+      expect advice.size == if best > no_gain { 1 } else { 0 }
       (range, promise) = (advice.first() else continue).cut(' ')
-      expect promise == "would {gain_in_words(now, best)}"
+      expect promise == "would {gain_in_words(best)}"
 
       // Rounding may take up to 0.0001in off each end.
       named = Lengths.read(range)
       (low, high) = (nanometers(named.low), nanometers(named.high))
-      expect garage.score_if(at, low, high) == best and high - low > max(widest - 2 * 2540, 0)
+      expect garage.gain_if(at, low, high) == best and high - low > max(widest - 2 * 2540, 0)
       if named.unit is :inch { inch_count += 1 }
     }
   }
