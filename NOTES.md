@@ -34,7 +34,9 @@
 - A shim to buy is named by its size. If another shop line has that size with a wider `within`, the
   lists give the `within` that the plan counts on too, as in `2.65mm within 0.005mm`.
 - Each gain in the list to measure again supposes that only that gap's reading changes, so the gains
-  may not add up. Of the readings that gain the most, the widest is named.
+  may not add up. A gain is only the first of these that changes: valves solved, purchases, swaps. So
+  solving a valve may take a purchase, and saving a purchase may take more swaps. Of the readings
+  that gain the most, the widest is named.
 - A gap is printed in the unit of the thickest gauge that went in. Inches that don't come out even are
   rounded to 0.0001in: outward for a gap, and inward for a range to aim for, which is printed in
   millimeters if that leaves nothing. The plan itself uses no rounded number.

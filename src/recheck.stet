@@ -90,10 +90,22 @@ pub fn best_chance(plan: Plan, at: Size) -> Chance? {
   proof no_reading_does_better(plan.job, at, hopes, best)
   if best == plan.score() { return none }
 
-  index = first_that_reaches(plan.job, at, hopes, best)
-  proof reading_delivers(plan.job, at, hopes, index, best)
-  proof wider_reading_does_worse(plan.job, at, hopes, index, best)
+  target = worst_with_same_gain(plan.score(), best)
+  index = first_that_reaches(plan.job, at, hopes, target)
+  proof reading_delivers(plan.job, at, hopes, index, target)
+  proof wider_reading_does_worse(plan.job, at, hopes, index, target)
   Chance { gap: hopes[index].gap, gain: gain(plan.score(), best) }
+}
+
+// Any score from `best` to this one has the same gain, since they only differ in later counts.
+fn worst_with_same_gain(before: Score, best: Score) -> Score {
+  if best.unsolved != before.unsolved {
+    Score { ..best, purchases: Int.max_value(), disturbed: Int.max_value() }
+  } else if best.purchases != before.purchases {
+    Score { ..best, disturbed: Int.max_value() }
+  } else {
+    best
+  }
 }
 
 // The position of the hope that ends the shortest run of them that reaches `target`.
