@@ -44,6 +44,12 @@ test "the shopping list counts each size, thinnest first" {
       """)
 }
 
+test "a shim is only called unsold with a word about the sizes that were assumed" {
+  printed = report_for("valve a c shim 2.76mm go 0.01mm no-go 0.10mm")
+  expect printed.contains("it needs a shim of 2.66-2.67mm, which isn't sold or free")
+  expect printed.contains("Shopping list: nothing to buy\n  This assumes steps of 0.05mm.")
+}
+
 test "a shop's sizes are given in its own unit" {
   expect report_for("valve a c shim 2.75mm go 0.05mm no-go 0.08mm\nshop 0.085-0.110in step 0.001in")
     .ends_with("Shopping list: 1 shim\n  1 x 0.105in for a\n\nMeasure again: nothing\n")
