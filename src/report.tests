@@ -1,5 +1,5 @@
 import random
-import ./model { Tally, nanometers, no_gain }
+import ./model { Garage, Tally, nanometers, no_gain }
 import ./sheet
 
 fn report_for(lines: Str) -> Text { write(Plan(sheet.read("clearance c 0.10-0.20mm\n{lines}"))) }
@@ -48,6 +48,22 @@ test "a shim is only called unsold with a word about the sizes that were assumed
   printed = report_for("valve a c shim 2.76mm go 0.01mm no-go 0.10mm")
   expect printed.contains("it needs a shim of 2.66-2.67mm, which isn't sold or free")
   expect printed.contains("Shopping list: nothing to buy\n  This assumes steps of 0.05mm.")
+}
+
+test "if another shop would change the report, it says what it assumed, unless the sheet has one" {
+  var changed_count = 0
+  for seed in 0..300 {
+    garage = model.mixed_garage(u64(seed), 1 + seed % 3)
+    told = write(Plan(garage.job()))
+    guessed = write(Plan(Garage { ..garage, shop: [] }.job()))
+    expect not told.contains("This assumes")
+    if guessed != told {
+      expect guessed.contains("This assumes steps of 0.05mm.")
+      changed_count += 1
+    }
+  }
+
+  expect changed_count > 100
 }
 
 test "a shop's sizes are given in its own unit" {
