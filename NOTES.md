@@ -2,7 +2,8 @@
 
 ## Open questions
 - **What can be bought?** The spec doesn't say. The sheet may list the shop's sizes. If it doesn't,
-  shims are taken to come in every multiple of 0.05 mm, and the shopping list says so.
+  shims are taken to come in every multiple of 0.05 mm, and the shopping list says so if anything is
+  bought or left unsolved.
 - **What if some valve can't be put in tolerance?** The plan first solves as many valves as it can,
   and only then counts purchases. An unsolved valve keeps its shim, since its gap can't be measured
   again without one.

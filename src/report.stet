@@ -1,6 +1,6 @@
 // Writes a plan out for the mechanic. A gap is shown in its gauge's unit, and a shim in its own.
 import unicode
-import ./job { Job }
+import ./job { Job, Score }
 import ./lengths { Lengths, Measurement, Span }
 import ./plan { Plan }
 import ./recheck { Gain }
@@ -49,15 +49,16 @@ fn shopping_list(plan: Plan) -> Text {
     if plan.choices[at] is :buy(shim) { buyers.get_or_insert(shim, []).push(valve.name) }
   }
 
-  if buyers.is_empty() { return "Shopping list: nothing to buy\n" }
-
-  var text = "Shopping list: {plan.score().purchases.with_noun("shim")}\n"
+  Score { unsolved, purchases, .. } = plan.score()
+  var text = "Shopping list: nothing to buy\n"
+  if purchases > 0 { text = "Shopping list: {purchases.with_noun("shim")}\n" }
   for entry in buyers.entry_list().sorted_by(entry => entry.key.size) {
     label = new_shim_text(plan.job, entry.key)
     text.add("  {entry.value.size} x {label} for {entry.value.join(", ")}\n")
   }
 
-  if plan.job.shop == [usual_sizes] {
+  // What's on sale matters unless the garage's own shims solve every valve.
+  if plan.job.shop == [usual_sizes] and (purchases > 0 or unsolved > 0) {
     text.add("  This assumes steps of 0.05mm. Add a shop line to the sheet for other sizes.\n")
   }
 
