@@ -34,6 +34,10 @@ test "a sheet from Windows is read" {
   expect read("\u{feff}{start.replace("\n", "\r\n")}") == read(start)
 }
 
+test "a comment doesn't hide the valve after a lone carriage return" {
+  expect read("{start}valve b in shim 2mm # cold\rvalve c in shim 2mm\r").valves.size == 3
+}
+
 test "the usual sizes are on sale if the sheet doesn't say" {
   expect read(start).shop == [usual_sizes]
 }
