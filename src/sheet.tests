@@ -38,6 +38,20 @@ test "a comment doesn't hide the valve after a lone carriage return" {
   expect read("{start}valve b in shim 2mm # cold\rvalve c in shim 2mm\r").valves.size == 3
 }
 
+// Everything that Unicode says must end a line.
+fn any_line_end() -> Str {
+  each("\n", "\r\n", "\r", "\x0b", "\x0c", "\u{85}", "\u{2028}", "\u{2029}")
+}
+
+test "every line is read and counted, however the lines end" {
+  (first_end, second_end) = (any_line_end(), any_line_end())
+  comment = each("", " # cold")
+  text = "{start}valve b in shim 2mm{comment}{first_end}spares 1mm{comment}{second_end}"
+  expect read("{text}valve c in shim 3mm")
+    == read("{start}valve b in shim 2mm\nspares 1mm\nvalve c in shim 3mm")
+  expect read("{text}valve c") fails Mistake { line: 5, .. }
+}
+
 test "the usual sizes are on sale if the sheet doesn't say" {
   expect read(start).shop == [usual_sizes]
 }
