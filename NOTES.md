@@ -44,3 +44,4 @@
 - A length is refused, and never rounded, if it's over 1000mm or needs more than nine decimal places
   in millimeters. So is a sheet with no valves, or more than 65,534.
 - Names are single words, and can't contain `#`, which starts a comment.
+- A line, and its comment, ends at any of Unicode's line breaks, such as a lone CR.

@@ -19,7 +19,7 @@ type Sheet {
 
 pub fn read(text: Str) -> Job {
   var sheet = Sheet {}
-  for index, line in text.lines() {
+  for index, line in with_plain_line_ends(text).lines() {
     (content, _comment) = line.cut('#')
     sheet.add_line(content.words().list()) catch mistake {
       fail Mistake { ..mistake, line: index + 1 }
@@ -34,6 +34,16 @@ pub fn read(text: Str) -> Job {
 
   shop: List<Sizes> = if sheet.shop.is_empty() { [usual_sizes] } else { sheet.shop }
   spares.job_with(valves, sheet.spares, shop)
+}
+
+// The line breaks that Unicode has besides LF. CR LF is first, so that it counts as one.
+const other_line_ends: List<Text> = ["\r\n", "\r", "\x0b", "\x0c", "\u{85}", "\u{2028}", "\u{2029}"]
+
+// Pasted text may have any of those, and a comment that ran past one would hide the next line.
+fn with_plain_line_ends(text: Str) -> Text {
+  var plain: Text = text
+  for line_end in other_line_ends { plain = plain.replace(line_end, "\n") }
+  plain
 }
 
 fn Sheet.add_line(edit self, words: [Str]) {
