@@ -60,6 +60,13 @@ test "a shop that mixes its units sells in millimeters" {
   expect read("{start}shop 0.1-0.12in step 0.05mm").shop[0].unit == :mm
 }
 
+test "a shop's size with a doubt isn't taken for a range of exact sizes" {
+  expect read("{start}shop 2.66+-0.01mm step 0.05mm") fails Mistake {
+    message: "a shop's sizes can't have +-. Write that as in: shop 2.65mm step 0.05mm within 0.005mm",
+    line: 3,
+  }
+}
+
 test "a count repeats a spare, up to once for each valve" {
   job = read(
     "{start}spares 1mm x2 2mm 3mm x0 4mm x99999999999\nvalve b in shim 2mm\nvalve c in shim 2mm"
