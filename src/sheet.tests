@@ -67,6 +67,24 @@ test "a shop's size with a doubt isn't taken for a range of exact sizes" {
   }
 }
 
+test "a shop line is refused, or else has the very size, step and doubt that are written first" {
+  unit = each("mm", "in")
+  [size, step, error] = ["0.1", "0.002", "0.001"].map(number => {
+    "{number}{each("", "-0.2", "+-0.0005", "±0.0005")}{unit}"
+  }) else panic("there are three numbers")
+
+  job = read("{start}shop {size} step {step} within {error}") catch _ {
+    // A line in one of the forms that README.md gives has to be accepted.
+    expect not ["0.1{unit}", "0.1-0.2{unit}"].has(size)
+      or (step, error) != ("0.002{unit}", "0.001{unit}")
+    return
+  }
+
+  sizes = job.shop[0]
+  expect [sizes.thinnest, sizes.step, sizes.error]
+    == ["0.1", "0.002", "0.001"].map(number => Lengths.read("{number}{unit}").low)
+}
+
 test "a count repeats a spare, up to once for each valve" {
   job = read(
     "{start}spares 1mm x2 2mm 3mm x0 4mm x99999999999\nvalve b in shim 2mm\nvalve c in shim 2mm"
