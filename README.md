@@ -44,7 +44,8 @@ unsolved, 2 for bad input and 3 if the output was lost.
   after `go` went into the gap, and those after `no-go` didn't.
 - `spares` lists loose shims, and `x2` after one means that you have two of it.
 - `shop` gives the sizes that you can buy, and `within`, which is optional, how far a new shim may be
-  from its size. You can have several. With none, every multiple of 0.05mm is taken to be on sale.
+  from its size. The sizes themselves can't have `+-`. You can have several shop lines. With none,
+  every multiple of 0.05mm is taken to be on sale.
 
 ## What's proved, and what isn't
 

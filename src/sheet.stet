@@ -115,9 +115,9 @@ fn read_count(digits: Str) -> Size? { Size.of(try digits.parse_digits(10)) }
 
 fn read_sizes(words: [Str]) -> Sizes {
   (range, step, error) = match words {
-    [range, "step", step] => (read_length(range), read_single_length(step), Length(0))
+    [range, "step", step] => (read_size_range(range), read_single_length(step), Length(0))
     [range, "step", step, "within", error] =>
-      (read_length(range), read_single_length(step), read_single_length(error).low)
+      (read_size_range(range), read_single_length(step), read_single_length(error).low)
     else => fail expected("shop 1.20-3.50mm step 0.05mm")
   }
 
@@ -127,6 +127,17 @@ fn read_sizes(words: [Str]) -> Sizes {
   // The sizes only come out even in inches if the first one and the step both do.
   unit = if range.unit == step.unit { range.unit } else { :mm }
   Sizes { thinnest: range.low, thickest: range.high, step: step.low, error, unit }
+}
+
+// Elsewhere 2.65+-0.005mm is one shim, with some doubt. Here it would be exact sizes from 2.645mm.
+fn read_size_range(word: Str) -> Measurement {
+  range = read_length(word)
+  if word.contains("+-") or word.contains("±") {
+    example = "shop 2.65mm step 0.05mm within 0.005mm"
+    fail Mistake { message: "a shop's sizes can't have +-. Write that as in: {example}" }
+  }
+
+  range
 }
 
 fn read_shim(word: Str) -> Shim {
