@@ -50,11 +50,26 @@ pub spec fn Job.allows(self, at: Int, choice: Choice) -> Bool {
   }
 }
 
+// Whether no safe purchase leaves the gap nearer the middle of its clearance than this one, or as
+// near with a thinner shim.
+pub spec fn Job.is_best_buy(self, at: Int, shim: NewShim) -> Bool {
+  every other: NewShim {
+    if @allows(at, :buy(other)) {
+      (@valves[at].off_middle(shim.size), shim.size)
+        <= (@valves[at].off_middle(other.size), other.size)
+    }
+  }
+}
+
 // Everything that can be done at one valve. Purchases all count the same, so only the best is
 // listed.
 pub fn Job.choices(self, at: Size) -> List<Choice> {
   require at < @valves.size
   claim every choice in result { @allows(at, choice) }
+  claim every choice in result {
+    if choice is :buy(shim) { @is_best_buy(at, shim) }
+  }
+
   claim every choice: Choice {
     if @allows(at, choice) { is_on(result, choice) }
   }

@@ -84,6 +84,11 @@ pub proof fn every_gap_ends_in_tolerance(plan: Plan, at: Size, gap: Mm, removed:
 pub fn Plan.new(job: Job) -> Plan {
   claim result.job == job
 
+  // Each shim that's bought is the safe one that's nearest the middle.
+  claim every at, choice in result.choices {
+    if choice is :buy(shim) { job.is_best_buy(at, shim) }
+  }
+
   // An engine that needs nothing is left alone.
   claim if job.valves.all(valve => valve.is_in_tolerance()) {
     every choice in result.choices { choice is :keep }

@@ -94,6 +94,14 @@ pub fn Valve.accepts(self, thickness: Span) -> Bool {
   @needs() is some(needed) and needed.contains(thickness)
 }
 
+// How far a shim of this size would leave the gap from the middle of its clearance, in the smallest
+// units and doubled.
+pub spec fn Valve.off_middle(self, size: Length) -> Int {
+  :between(gap) = @gap() else return 0
+  space = gap.low.units + gap.high.units + @shim.thickness.low.units + @shim.thickness.high.units
+  (space - 2 * size.units - @clearance.low.units - @clearance.high.units).abs()
+}
+
 // The range of gaps that another shim could leave.
 pub fn Valve.gap_with(self, thickness: Span) -> Span? {
   claim if @accepts(thickness) { result is some(after) and @clearance.span().contains(after) }
