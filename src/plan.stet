@@ -8,8 +8,9 @@
 part proofs/best
 
 import ./job { Choice, Job, Score, is_on, score }
-import ./lengths { Mm }
+import ./lengths { Mm, Span }
 import ./matching
+import ./shop
 
 // No physical shim ends up in two valves.
 pub spec fn uses_shims_once(choices: [Choice]) -> Bool {
@@ -79,6 +80,33 @@ pub proof fn every_gap_ends_in_tolerance(plan: Plan, at: Size, gap: Mm, removed:
   }
 
   claim valve.clearance.low <= gap + removed - fitted <= valve.clearance.high
+}
+
+// Whether a mechanic could carry out one valve's choice, given the others, and fit no unsafe shim.
+spec fn is_workable(job: Job, choices: [Choice], at: Size) -> Bool {
+  valves = job.valves
+  shims = valves.map(valve => valve.shim) + job.spares
+  at < choices.size == valves.size and match choices[at] {
+    :keep => valves[at].is_in_tolerance()
+    :unsolved => not valves[at].is_in_tolerance()
+    :reuse(number) => shims.get(number) is some(shim)
+      and number != at
+      and (number >= valves.size or choices[number] is :reuse(_) | :buy(_))
+      and (every other, choice in choices { other == at or choice != :reuse(number) })
+      and valves[at].accepts(Span { low: shim.thickness.low, high: shim.thickness.high })
+    :buy(shim) => shop.is_sold(job.shop, shim)
+      and valves[at].accepts(Span { low: shim.size - shim.error, high: shim.size + shim.error })
+  }
+}
+
+// Nothing that could be done at the bench is better. A slip in `Choice.shim`, `Job.shim_count` or
+// `NewShim.thickness` could make `is_sound` pass over a good plan, so this doesn't use them.
+pub proof fn no_workable_plan_is_better(plan: Plan, rival: List<Choice>) {
+  require rival.size == plan.job.valves.size
+  require every at in 0..rival.size { is_workable(plan.job, rival, at) }
+  claim plan.score() <= score(rival)
+
+  prove is_sound(plan.job, rival)
 }
 
 pub fn Plan.new(job: Job) -> Plan {
