@@ -9,6 +9,16 @@
   again without one.
 - **Which gaps are "worth measuring again"?** Those whose gauges don't give a range, and those where
   a closer reading of that one gap could give a better plan.
+  - **Should two gaps be listed if it takes both to gain?** They aren't. With a clearance of
+    0.10-0.20mm and a 2.72mm spare, a 2.75mm shim at 0.02-0.05mm and a 2.68mm one at 0.13-0.18mm
+    need a purchase, and nothing is listed. Readings of 0.03-0.05mm and 0.15-0.18mm would save it.
+  - **Is a range ever too narrow to be worth it?** None is taken to be, so the list may ask for
+    0.1000-0.1016mm. The alternative is a least width, or a line that lists the mechanic's gauges.
+- **Is it a mistake if inexact gauges overlap?** It's taken as a snug fit, so `go 0.13+-0.005mm no-go
+  0.13+-0.005mm` is a gap of 0.125-0.135mm. The alternative is to have it measured again, as it is
+  with exact gauges.
+- **How large can an engine be?** A sheet may have 65,534 valves, but the time grows with about the
+  cube of their number, so a few thousand would take most of an hour. No real engine is near that.
 - **Do all shims have the same diameter?** They're taken to. An engine with two diameters needs a
   sheet for each.
 
@@ -27,8 +37,10 @@
   limits of its clearance.
 - If no gauge went in, the gap isn't taken to start at 0, since the shim may be holding the valve
   open. Write `go 0mm` if you know that it isn't.
-- A valve with no `go`, no `no-go`, or a `go` that's at least as thick as a `no-go` is left unsolved
-  and listed to measure again. The rest of the engine is still planned.
+- A valve with no `go`, no `no-go`, or a `go` that's sure to be at least as thick as a `no-go` is left
+  unsolved and listed to measure again. The rest of the engine is still planned.
+- The range that an unsolved valve needs has to hold all of a shim's own range, or its `within`. So
+  2.64-2.67mm "isn't sold" by a shop whose 2.65mm is within 0.02mm.
 - Doubt about a shim's thickness doesn't count while it stays in its own valve.
 - The size to buy is the one that leaves the gap nearest the middle of its clearance, and the thinner
   of two that tie. Other ties between plans are settled arbitrarily, but the same way each time.

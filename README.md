@@ -74,9 +74,9 @@ printing anything.
 
 **Only tested**
 - Reading the sheet, and converting between inches and millimeters.
-- Printing. The proofs stop at the plan's numbers, so they don't cover rounding to inches, the words
-  for a gain, naming a shim's `within`, listing the valves whose gauges give no range, or the exit
-  code.
+- Printing. The proofs stop at the plan's numbers, so they don't cover rounding to inches, counting
+  and wording a gain, naming a shim's `within`, saying that the shop's sizes were assumed, listing
+  the valves whose gauges give no range, or the exit code.
 - That the search always finds a plan that passes the check.
 
 Those are tested on drawn sheets with mixed units, counted spares, several shop lines and unsolved
