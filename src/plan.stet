@@ -106,6 +106,7 @@ pub proof fn no_workable_plan_is_better(plan: Plan, rival: List<Choice>) {
   require every at in 0..rival.size { is_workable(plan.job, rival, at) }
   claim plan.score() <= score(rival)
 
+  // It's one of the rivals that a Plan is already claimed to match or beat.
   prove is_sound(plan.job, rival)
 }
 

@@ -115,6 +115,7 @@ proof fn later_plan_is_reached(
   require every hope in hopes[count..] { width(hope.gap) < width(reading) }
   claim reaches(job, at, hopes[..count], later.score())
 
+  // Only this valve's choice can be one that the old job didn't allow.
   reading_changes_one_valve(job, at, reading, later.job)
   choice = later.choices[at]
 
