@@ -18,7 +18,7 @@
   0.13+-0.005mm` is a gap of 0.125-0.135mm. The alternative is to have it measured again, as it is
   with exact gauges.
 - **How large can an engine be?** A sheet may have 65,534 valves, but the time grows with about the
-  cube of their number, so a few thousand would take most of an hour. No real engine is near that.
+  cube of their number, and 1,000 already take about a minute. No real engine is near that.
 - **Do all shims have the same diameter?** They're taken to. An engine with two diameters needs a
   sheet for each.
 
