@@ -1,26 +1,7 @@
 # Notes
 
 ## Open questions
-- **What can be bought?** The spec doesn't say. The sheet may list the shop's sizes. If it doesn't,
-  shims are taken to come in every multiple of 0.05 mm, and the shopping list says so if anything is
-  bought or left unsolved.
-- **What if some valve can't be put in tolerance?** The plan first solves as many valves as it can,
-  and only then counts purchases. An unsolved valve keeps its shim, since its gap can't be measured
-  again without one.
-- **Which gaps are "worth measuring again"?** Those whose gauges don't give a range, and those where
-  a closer reading of that one gap could give a better plan.
-  - **Should two gaps be listed if it takes both to gain?** They aren't. With a clearance of
-    0.10-0.20mm and a 2.72mm spare, a 2.75mm shim at 0.02-0.05mm and a 2.68mm one at 0.13-0.18mm
-    need a purchase, and nothing is listed. Readings of 0.03-0.05mm and 0.15-0.18mm would save it.
-  - **Is a range ever too narrow to be worth it?** None is taken to be, so the list may ask for
-    0.1000-0.1016mm. The alternative is a least width, or a line that lists the mechanic's gauges.
-- **Is it a mistake if inexact gauges overlap?** It's taken as a snug fit, so `go 0.13+-0.005mm no-go
-  0.13+-0.005mm` is a gap of 0.125-0.135mm. The alternative is to have it measured again, as it is
-  with exact gauges.
-- **How large can an engine be?** A sheet may have 65,534 valves, but the time grows with about the
-  cube of their number, and 1,000 already take about a minute. No real engine is near that.
-- **Do all shims have the same diameter?** They're taken to. An engine with two diameters needs a
-  sheet for each.
+None.
 
 ## Rules that must always hold
 1. No physical shim is put in two valves.
@@ -31,14 +12,25 @@
 6. Mixing inches and millimeters never changes a measurement, and a printed gap is never narrower
    than the real range.
 7. A reading within the range that I'm told to aim for gives the gain that I was promised.
+8. The plan never moves a shim that I haven't read, and is safe whatever that shim turns out to be.
+9. If I read a good valve's shim and it's a thickness that was named, I get the gain that I was
+   promised.
+10. If a good valve's unread shim isn't listed, reading it alone couldn't have solved a valve or
+    saved a purchase.
 
 ## Other rules
+- With no shop line, the shopping list says that it assumed steps of 0.05mm if anything is bought or
+  left unsolved.
+- The plan first solves as many valves as it can, and only then counts purchases.
+- All shims are taken to have the same diameter. An engine with two needs a sheet for each.
 - A gap is between the thickest gauge that went in and the thinnest that didn't. It may touch the
   limits of its clearance.
 - If no gauge went in, the gap isn't taken to start at 0, since the shim may be holding the valve
   open. Write `go 0mm` if you know that it isn't.
 - A valve with no `go`, no `no-go`, or a `go` that's sure to be at least as thick as a `no-go` is left
   unsolved and listed to measure again. The rest of the engine is still planned.
+- Inexact gauges that overlap are a snug fit, so `go 0.13+-0.005mm no-go 0.13+-0.005mm` is a gap of
+  0.125-0.135mm.
 - The range that an unsolved valve needs has to hold all of a shim's own range, or its `within`. So
   2.64-2.67mm "isn't sold" by a shop whose 2.65mm is within 0.02mm.
 - Doubt about a shim's thickness doesn't count while it stays in its own valve.
@@ -46,6 +38,9 @@
   of two that tie. Other ties between plans are settled arbitrarily, but the same way each time.
 - A shim to buy is named by its size. If another shop line has that size with a wider `within`, the
   lists give the `within` that the plan counts on too, as in `2.65mm within 0.005mm`.
+- A gap is worth measuring again if its gauges give no range, or if a closer reading of that one gap
+  could give a better plan. Two gaps aren't listed if it takes both to gain. No range is too narrow
+  to ask for, so the list may name 0.1000-0.1016mm.
 - Each gain in the list to measure again supposes that only that gap's reading changes, so the gains
   may not add up. A gain is only the first of these that changes: valves solved, purchases, swaps. So
   solving a valve may take a purchase, and saving a purchase may take more swaps. Of the readings
@@ -54,6 +49,26 @@
   rounded to 0.0001in: outward for a gap, and inward for a range to aim for, which is printed in
   millimeters if that leaves nothing. The plan itself uses no rounded number.
 - A length is refused, and never rounded, if it's over 1000mm or needs more than nine decimal places
-  in millimeters. So is a sheet with no valves, or more than 65,534.
+  in millimeters. So is a sheet with no valves, or more than 65,534. The time grows with about
+  the cube of their number, which is accepted, since no real engine is near that.
 - Names are single words, and can't contain `#`, which starts a comment.
 - A line, and its comment, ends at any of Unicode's line breaks, such as a lone CR.
+
+### Unread shims
+- `?` is only accepted as a valve's shim. Such a valve is left alone if its gap is in tolerance, and
+  is otherwise unsolved.
+- If an unread valve's gap is a wider range than its clearance, its line to measure again always asks
+  for gauges within the clearance's width of each other, and it isn't listed to pull.
+- "Pull and read" is the last section of any sheet with an unread shim. In the sheet's order, it lists:
+  - A valve that's out of tolerance, with a gap range no wider than its clearance. It's given every
+    change of thickness that puts the whole gap in tolerance.
+  - A valve that's in tolerance, if some exact thickness of its shim would solve more valves or save
+    a purchase, supposing that no other shim is read. Gains are counted as for measuring again, and
+    saving only swaps doesn't count. It's given the greatest gain and all the thicknesses that have
+    it, thinnest first. Ranges that touch or overlap are one.
+- If that section lists a valve, the shopping list ends by saying that it isn't final.
+- Those widths, changes and thicknesses are in the unit of the valve's clearance, and are rounded like
+  a range to aim for.
+- Only thicknesses that a sheet could have are counted: over 0, and up to 1000mm. A range that has no
+  other lower end is printed from 0.
+- A sheet of 32 valves, half of them unread, with 100 spares takes at most two seconds.
