@@ -14,10 +14,12 @@ pub data Job { valves: List<Valve>, spares: List<Shim>, shop: List<Sizes> }
 
 pub fn Job.shim_count(self) -> Size { @valves.size + @spares.size }
 
-pub fn Job.shim(self, number: Size) -> read Shim {
+// It's none if the shim hasn't been read.
+pub fn Job.shim(self, number: Size) -> read Shim? {
   require number < @shim_count()
 
-  if number < @valves.size { @valves[number].shim } else { @spares[number - @valves.size] }
+  if number >= @valves.size { return @spares[number - @valves.size] }
+  try @valves[number].shim
 }
 
 pub type Choice =
@@ -44,8 +46,10 @@ pub spec fn Job.allows(self, at: Int, choice: Choice) -> Bool {
   0 <= at < @valves.size and match choice {
     :keep => @valves[at].is_in_tolerance()
     :unsolved => not @valves[at].is_in_tolerance()
-    :reuse(shim) =>
-      shim != at and shim < @shim_count() and @valves[at].accepts(@shim(shim).thickness.span())
+    :reuse(number) => number != at
+      and number < @shim_count()
+      and @shim(number) is some(shim)
+      and @valves[at].accepts(shim.thickness.span())
     :buy(shim) => shop.is_sold(@shop, shim) and @valves[at].accepts(shim.thickness())
   }
 }
@@ -77,8 +81,9 @@ pub fn Job.choices(self, at: Size) -> List<Choice> {
   valve = @valves[at]
   var choices: List<Choice> = [if valve.is_in_tolerance() { :keep } else { :unsolved }]
   needed = valve.needs() else return choices
-  for shim in 0..@shim_count() {
-    if shim != at and needed.contains(@shim(shim).thickness.span()) { choices.push(:reuse(shim)) }
+  for number in 0..@shim_count() {
+    shim = @shim(number) else continue
+    if number != at and needed.contains(shim.thickness.span()) { choices.push(:reuse(number)) }
   }
 
   if shop.best_within(@shop, needed) is some(shim) { choices.push(:buy(shim)) }

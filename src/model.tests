@@ -13,7 +13,7 @@ const grain = 100
 
 // `unit` is only how the sheet writes it.
 pub data Range { low: Int, high: Int, unit: Unit = :mm }
-pub data ModelValve { clearance: Range, shim: Range, go: Range, no_go: Range }
+pub data ModelValve { clearance: Range, shim: Range?, go: Range, no_go: Range }
 pub data Spare { shim: Range, count: Int = 1 }
 pub data ShopLine { sizes: Range, step: Int, error: Range = Range { low: 0, high: 0 } }
 pub data Garage { valves: List<ModelValve>, spares: List<Spare>, shop: List<ShopLine> }
@@ -60,7 +60,7 @@ pub fn mixed_garage(seed: u64, valve_count: Size) -> Garage {
   var rng = random.new(seed), garage = random_garage(~seed, valve_count)
   for edit valve in garage.valves {
     valve.clearance = in_either_unit(edit rng, valve.clearance)
-    valve.shim = in_either_unit(edit rng, valve.shim)
+    if valve.shim is some(shim) { valve.shim = in_either_unit(edit rng, shim) }
     valve.go = random_gauge(edit rng, valve.go)
     valve.no_go = random_gauge(edit rng, valve.no_go)
   }
@@ -71,6 +71,29 @@ pub fn mixed_garage(seed: u64, valve_count: Size) -> Garage {
 
   garage.shop = []
   for _ in 0..=rng.below(3) { garage.shop.push(random_shop_line(edit rng)) }
+  garage
+}
+
+// Either kind of garage, with some shims unread. Many of those are in valves that are in tolerance.
+pub fn partly_read_garage(seed: u64, valve_count: Size) -> Garage {
+  var rng = random.new(seed +% 1)
+  var garage = if rng.below(2) == 0 {
+    random_garage(seed, valve_count)
+  } else {
+    mixed_garage(seed, valve_count)
+  }
+
+  for edit valve in garage.valves {
+    if rng.below(5) >= 2 { continue }
+    valve.shim = none
+    if rng.below(3) > 0 {
+      go = valve.clearance.low + hundredth * rng.below(6)
+      valve = valve.reading(go, go + hundredth * (1 + rng.below(10)) / 2)
+    } else if rng.below(3) == 0 {
+      valve = valve.reading(valve.go.low, valve.go.low + hundredth * (7 + rng.below(4)))
+    }
+  }
+
   garage
 }
 
@@ -109,9 +132,11 @@ fn ModelValve.is_good(self) -> Bool {
   @go.low < @no_go.high and @permits(@go.low) and @permits(@no_go.high)
 }
 
-fn ModelValve.is_good_with(self, other: Range) -> Bool {
+// An unread shim stays where it is.
+fn ModelValve.is_good_with(self, shim: Range?) -> Bool {
+  (some(own), some(other)) = (@shim, shim) else return false
   for gap in [@go.low, @no_go.high] {
-    for removed in [@shim.low, @shim.high] {
+    for removed in [own.low, own.high] {
       for fitted in [other.low, other.high] {
         if not @permits(gap + removed - fitted) { return false }
       }
@@ -122,8 +147,10 @@ fn ModelValve.is_good_with(self, other: Range) -> Bool {
 }
 
 // Every physical shim, beginning with those in the valves.
-fn Garage.shims(self) -> List<Range> {
-  @valves.map(valve => valve.shim) + @spares.flat_map(spare => List.filled(spare.count, spare.shim))
+fn Garage.shims(self) -> List<Range?> {
+  var shims = @valves.map(valve => valve.shim)
+  for spare in @spares { shims.grow_by(spare.count, spare.shim) }
+  shims
 }
 
 fn Garage.on_sale(self) -> List<Range> {
@@ -143,7 +170,13 @@ pub fn Garage.best_score(self) -> Tally {
 }
 
 // The score of every way to deal with the valves from `at` on, without the shims in `taken`.
-fn Garage.scores(self, shims: [Range], on_sale: [Range], at: Int, taken: List<Int>) -> List<Tally> {
+fn Garage.scores(
+  self,
+  shims: [Range?],
+  on_sale: [Range],
+  at: Int,
+  taken: List<Int>,
+) -> List<Tally> {
   valve = @valves.get(at) else return [(0, 0, 0)]
   var scores = List<Tally>()
   for number, shim in shims {
@@ -196,7 +229,7 @@ pub fn Garage.best_reading(self, at: Size) -> (Tally, Int) {
 // it. They're found by walking across the gap, a grain at a time.
 fn Garage.edges(self, at: Size) -> List<Int> {
   gap = @valves[at].gap()
-  shims = @shims() + @on_sale()
+  shims = @shims().filter_map(shim => shim) + @on_sale()
   var edges = List<Int>(), suited_before = List<Bool>()
   for width in gap.low..gap.high by grain {
     valve = @valves[at].reading(width, width + grain)
@@ -231,7 +264,7 @@ pub fn Garage.job(self) -> Job {
   var text = ""
   for at, valve in @valves {
     text.add("clearance c{at} {valve.clearance.text()}\n")
-    text.add("valve v{at} c{at} shim {valve.shim.text()} ")
+    text.add("valve v{at} c{at} shim {valve.shim?.text() else "?"} ")
     text.add("go {valve.go.text()} no-go {valve.no_go.text()}\n")
   }
 

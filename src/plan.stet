@@ -54,27 +54,31 @@ pub proof fn every_shim_is_on_the_bench(plan: Plan, at: Size, shim: Size) {
   claim every other, choice in plan.choices { other == at or choice != :reuse(shim) }
 }
 
+// A shim that hasn't been read isn't taken out, and isn't counted on for another valve.
+pub proof fn unread_shim_stays(plan: Plan, at: Size) {
+  require at < plan.job.valves.size, plan.job.valves[at].shim is none
+  claim plan.choices[at] is :keep | :unsolved
+  claim not plan.choices.has(:reuse(at))
+}
+
 // Unless a valve is reported as unsolved, its gap ends up in tolerance, whatever it really was and
-// whatever the two shims really measure. This reads the measurements themselves, so a slip in
-// `Job.shim` or `NewShim.thickness` can't hide a bad gap.
+// whatever the two shims really measure, even if one is unread. This reads the measurements
+// themselves, so a slip in `Job.shim` or `NewShim.thickness` can't hide a bad gap.
 pub proof fn every_gap_ends_in_tolerance(plan: Plan, at: Size, gap: Mm, removed: Mm, fitted: Mm) {
   require at < plan.job.valves.size
 
   spec valves = plan.job.valves
   spec valve = valves[at]
 
-  require valve.could_have(gap), valve.shim.thickness.low <= removed <= valve.shim.thickness.high
+  require valve.could_have(gap), valve.could_hold(removed)
   require match plan.choices[at] {
     :unsolved => false
     :keep => fitted == removed
-    :reuse(number) => {
-      shim = if number < valves.size {
-        valves[number].shim
-      } else {
-        plan.job.spares[number - valves.size]
-      }
-
-      shim.thickness.low <= fitted <= shim.thickness.high
+    :reuse(number) => if number < valves.size {
+      valves[number].could_hold(fitted)
+    } else {
+      spare = plan.job.spares[number - valves.size]
+      spare.thickness.low <= fitted <= spare.thickness.high
     }
     :buy(shim) => shim.size - shim.error <= fitted <= shim.size + shim.error
   }
@@ -85,11 +89,14 @@ pub proof fn every_gap_ends_in_tolerance(plan: Plan, at: Size, gap: Mm, removed:
 // Whether a mechanic could carry out one valve's choice, given the others, and fit no unsafe shim.
 spec fn is_workable(job: Job, choices: [Choice], at: Size) -> Bool {
   valves = job.valves
-  shims = valves.map(valve => valve.shim) + job.spares
   at < choices.size == valves.size and match choices[at] {
     :keep => valves[at].is_in_tolerance()
     :unsolved => not valves[at].is_in_tolerance()
-    :reuse(number) => shims.get(number) is some(shim)
+    :reuse(number) => (if number < valves.size {
+      valves[number].shim
+    } else {
+      job.spares.get(number - valves.size)
+    }) is some(shim)
       and number != at
       and (number >= valves.size or choices[number] is :reuse(_) | :buy(_))
       and (every other, choice in choices { other == at or choice != :reuse(number) })

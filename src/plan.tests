@@ -1,5 +1,5 @@
 import ./model
-import ./samples { job_of, measured }
+import ./samples { job_of, measured, unread }
 import ./shop { NewShim }
 
 test "a tight valve and a loose one trade shims" {
@@ -22,6 +22,11 @@ test "one spare serves only one of two valves that it fits" {
 test "an unsolved valve keeps its shim, even if another valve could use it" {
   expect Plan(job_of([measured(2.75, 0.05, 0.08), measured(2.65, 0.15, 0.13)])).choices
     == [:buy(NewShim { size: 2.65 }), :unsolved]
+}
+
+test "an unread shim stays where it is, and the other valves are planned as usual" {
+  valves = [measured(2.75, 0.05, 0.08), unread(0.15, 0.18), unread(0.05, 0.08)]
+  expect Plan(job_of(valves, [2.5])).choices == [:buy(NewShim { size: 2.65 }), :keep, :unsolved]
 }
 
 test "a spare goes to the valve that the shop can't serve" {
@@ -52,6 +57,14 @@ test "no plan that the model tries is better, and its best is as good" {
 test "the model agrees for inches, counted spares and several shop lines too" {
   for seed in 0..1000 {
     garage = model.mixed_garage(u64(seed), 1 + seed % 6)
+    Score { unsolved, purchases, disturbed } = Plan(garage.job()).score()
+    expect (unsolved, purchases, disturbed) == garage.best_score()
+  }
+}
+
+test "the model agrees when some shims are unread" {
+  for seed in 0..1000 {
+    garage = model.partly_read_garage(u64(seed), 1 + seed % 6)
     Score { unsolved, purchases, disturbed } = Plan(garage.job()).score()
     expect (unsolved, purchases, disturbed) == garage.best_score()
   }

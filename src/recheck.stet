@@ -157,12 +157,13 @@ fn hopes_for(job: Job, at: Size) -> List<Hope> {
     hopes.push(Hope { choice: :keep, gap: part })
   }
 
-  for shim in 0..job.shim_count() {
+  for number in 0..job.shim_count() {
     invariant foresees(job, at, hopes, :keep)
-    invariant every done in 0..shim { foresees(job, at, hopes, :reuse(done)) }
+    invariant every done in 0..number { foresees(job, at, hopes, :reuse(done)) }
 
-    if shim != at and suited_part(valve, gap, job.shim(shim).thickness.span()) is some(part) {
-      hopes.push(Hope { choice: :reuse(shim), gap: part })
+    shim = job.shim(number) else continue
+    if number != at and suited_part(valve, gap, shim.thickness.span()) is some(part) {
+      hopes.push(Hope { choice: :reuse(number), gap: part })
     }
   }
 
@@ -197,9 +198,10 @@ fn likeliest_size(valve: Valve, gap: Span, sizes: Sizes) -> NewShim? {
   }
 
   // These are the thicknesses that suit some part of the gap.
+  own = try valve.shim
   possible = Span {
-    low: gap.low + valve.shim.thickness.low - valve.clearance.high,
-    high: gap.high + valve.shim.thickness.high - valve.clearance.low,
+    low: gap.low + own.thickness.low - valve.clearance.high,
+    high: gap.high + own.thickness.high - valve.clearance.low,
   }
 
   shop.best_within([sizes], possible)
@@ -207,10 +209,11 @@ fn likeliest_size(valve: Valve, gap: Span, sizes: Sizes) -> NewShim? {
 
 // The part of the measured gap for which another shim would be safe, if that's only a part.
 fn suited_part(valve: Valve, gap: Span, thickness: Span) -> Span? {
+  own = try valve.shim
   doubtful_part(
     gap,
-    valve.clearance.low - valve.shim.thickness.low + thickness.high,
-    valve.clearance.high - valve.shim.thickness.high + thickness.low,
+    valve.clearance.low - own.thickness.low + thickness.high,
+    valve.clearance.high - own.thickness.high + thickness.low,
   )
 }
 

@@ -55,3 +55,12 @@ test "it agrees with the model for inches, inexact gauges and several shop lines
 
   expect chance_count > 400
 }
+
+test "it agrees with the model when some shims are unread" {
+  var chance_count = 0
+  for seed in 0..500 {
+    chance_count += compare_with_model(model.partly_read_garage(u64(seed), 1 + seed % 4))
+  }
+
+  expect chance_count > 200
+}

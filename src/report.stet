@@ -19,7 +19,7 @@ fn swap_list(plan: Plan) -> Text {
       :keep => kept.push(valve.name)
       :unsolved => {}
       :reuse(number) => {
-        shim = plan.job.shim(number)
+        shim = plan.job.shim(number) else panic("only a shim that's been read is fitted")
         rows.push(swap_row(valve, shim.label, source(plan.job, number), shim.thickness.span()))
       }
       :buy(shim) =>
@@ -40,7 +40,8 @@ fn swap_list(plan: Plan) -> Text {
 
 fn swap_row(valve: Valve, label: Str, from: Str, thickness: Span) -> List<Text> {
   after = valve.gap_with(thickness) else panic("a valve that accepts a shim has a known gap")
-  [valve.name, gap_now(valve), valve.shim.label, label, from, gap_text(valve, after)]
+  own = valve.shim else panic("only a shim that's been read is taken out")
+  [valve.name, gap_now(valve), own.label, label, from, gap_text(valve, after)]
 }
 
 fn shopping_list(plan: Plan) -> Text {
@@ -77,8 +78,9 @@ fn unsolved_list(plan: Plan) -> Text {
 
 fn why_unsolved(valve: Valve) -> Text {
   if valve.gap() is not :between(_) { return "the gauges don't give a range for its gap" }
+  own = valve.shim else return "its gap is {gap_now(valve)}, and its shim hasn't been read"
   needed = valve.needs()
-    else return "a gap of {gap_now(valve)} with a shim of {valve.shim.label} is too uncertain for any swap"
+    else return "a gap of {gap_now(valve)} with a shim of {own.label} is too uncertain for any swap"
 
   if needed.high <= 0 {
     return "its gap is {gap_now(valve)}, and no shim is thin enough"
@@ -86,7 +88,7 @@ fn why_unsolved(valve: Valve) -> Text {
 
   // A thickness can't be negative.
   useful = Span { ..needed, low: max(needed.low, 0) }
-  range = Lengths.show(useful, valve.shim.thickness.unit, :inward)
+  range = Lengths.show(useful, own.thickness.unit, :inward)
   "its gap is {gap_now(valve)}, and it needs a shim of {range}, which isn't sold or free"
 }
 

@@ -129,6 +129,22 @@ test "each unsolved valve has its reason" {
       """)
 }
 
+test "an unread valve is unsolved for its gauges if they give no range, and else for its shim" {
+  expect report_for("""
+    valve a c shim ? go 0.05mm
+    valve b c shim ? go 0.25mm no-go 0.40mm
+    valve c c shim ? go 0.002in no-go 0.003in
+    valve d c shim ? go 0.10mm no-go 0.20mm
+    """)
+    .contains("""
+      NOT SOLVED: 3 valves, left with the same shim
+        a: the gauges don't give a range for its gap
+        b: its gap is 0.25-0.40mm, and its shim hasn't been read
+        c: its gap is 0.002-0.003in, and its shim hasn't been read
+
+      """)
+}
+
 test "each gap that's worth measuring again has its reason" {
   expect report_for("""
     valve a c shim 1.25mm no-go 0.05mm

@@ -16,6 +16,8 @@ pub fn measured(shim: Length, go: Length, no_go: Length) -> Valve {
   }
 }
 
+pub fn unread(go: Length, no_go: Length) -> Valve { Valve { ..measured(0, go, no_go), shim: none } }
+
 // Sizes from 2.00 to 3.00 mm are on sale, in steps of 0.05.
 pub fn job_of(take valves: List<Valve>, spares: [Length] = []) -> Job {
   Job {

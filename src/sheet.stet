@@ -79,7 +79,8 @@ fn Sheet.add_valve(edit self, words: [Str]) {
   clearance = @clearances.get(kind)
     else fail Mistake { message: "there's no clearance '{kind}' above this line" }
 
-  var valve = Valve { name, clearance, shim: read_shim(thickness), go: [], no_go: [] }
+  shim: Shim? = if thickness == "?" { none } else { read_shim(thickness) }
+  var valve = Valve { name, clearance, shim, go: [], no_go: [] }
   var went_in: Bool? = none
   for word in words[4..] {
     match word {

@@ -30,6 +30,28 @@ test "every kind of line is read" {
   ]
 }
 
+test "a valve's shim may be unread" {
+  valve = read("{start}valve b in shim ? go 0.1mm").valves[1]
+  expect valve.shim is none and valve.go == [exactly(0.1)]
+}
+
+test "no other length may be unread" {
+  line = each(
+    "clearance ex ?",
+    "valve b in shim ? go ?",
+    "valve b in shim 2mm no-go ?",
+    "spares ?",
+    "shop ? step 1mm",
+    "shop 2-3mm step ?",
+    "shop 2-3mm step 1mm within ?",
+  )
+
+  expect read(start + line) fails Mistake {
+    message: "'?' isn't a length such as 2.75mm, 0.004in, 0.11-0.20mm or 2.75+-0.005mm",
+    line: 3,
+  }
+}
+
 test "a sheet from Windows is read" {
   expect read("\u{feff}{start.replace("\n", "\r\n")}") == read(start)
 }

@@ -10,7 +10,7 @@ pub data Shim { thickness: Measurement, label: Text = "" }
 pub data Valve {
   name: Text = "",
   clearance: Measurement,
-  shim: Shim,
+  shim: Shim?,               // none if it hasn't been read
   go: List<Measurement>,     // the gauges that went into the gap
   no_go: List<Measurement>,  // and those that didn't
 }
@@ -26,6 +26,11 @@ spec fn is_in(length: Mm, low: Mm, high: Mm) -> Bool { low <= length <= high }
 // Whether a gap of this width would agree with every gauge that was tried.
 pub spec fn Valve.could_have(self, width: Mm) -> Bool {
   (every gauge in @go { gauge.low <= width }) and every gauge in @no_go { width <= gauge.high }
+}
+
+// Whether the valve's own shim could be this thick. One that's unread could be anything.
+pub spec fn Valve.could_hold(self, thickness: Mm) -> Bool {
+  if @shim is some(own) { is_in(thickness, own.thickness.low, own.thickness.high) } else { true }
 }
 
 pub fn Valve.gap(self) -> Gap {
@@ -59,12 +64,13 @@ pub fn Valve.is_in_tolerance(self) -> Bool {
   @clearance.span().contains(gap.span())
 }
 
-// The range that another shim's thickness has to lie in. It's none if the measurements leave more
-// doubt than the clearance has room for.
+// The range that another shim's thickness has to lie in. It's none if the valve's own is unread, or
+// the measurements leave more doubt than the clearance has room for.
 pub fn Valve.needs(self) -> Span? {
   :between(gap) = @gap() else return none
-  low = gap.high + @shim.thickness.high - @clearance.high
-  high = gap.low + @shim.thickness.low - @clearance.low
+  own = try @shim
+  low = gap.high + own.thickness.high - @clearance.high
+  high = gap.low + own.thickness.low - @clearance.low
   if low <= high { Span { low, high } } else { none }
 }
 
@@ -76,7 +82,7 @@ pub fn Valve.accepts(self, thickness: Span) -> Bool {
       every fitted: Mm {
         if result
             and @could_have(width)
-            and is_in(removed, @shim.thickness.low, @shim.thickness.high)
+            and @could_hold(removed)
             and is_in(fitted, thickness.low, thickness.high) {
           @clearance.low <= width + removed - fitted <= @clearance.high
         }
@@ -84,12 +90,13 @@ pub fn Valve.accepts(self, thickness: Span) -> Bool {
     }
   }
 
-  // A shim is only refused if the tightest or the loosest gap that it could leave is out of
-  // tolerance.
+  // A shim is only refused if the valve's own is unread, or the tightest or the loosest gap that it
+  // could leave is out of tolerance.
   claim result
     == (@gap() is :between(gap)
-      and gap.low + @shim.thickness.low - thickness.high >= @clearance.low
-      and gap.high + @shim.thickness.high - thickness.low <= @clearance.high)
+      and @shim is some(own)
+      and gap.low + own.thickness.low - thickness.high >= @clearance.low
+      and gap.high + own.thickness.high - thickness.low <= @clearance.high)
 
   @needs() is some(needed) and needed.contains(thickness)
 }
@@ -98,7 +105,8 @@ pub fn Valve.accepts(self, thickness: Span) -> Bool {
 // units and doubled.
 pub spec fn Valve.off_middle(self, size: Length) -> Int {
   :between(gap) = @gap() else return 0
-  space = gap.low.units + gap.high.units + @shim.thickness.low.units + @shim.thickness.high.units
+  own = @shim else return 0
+  space = gap.low.units + gap.high.units + own.thickness.low.units + own.thickness.high.units
   (space - 2 * size.units - @clearance.low.units - @clearance.high.units).abs()
 }
 
@@ -112,7 +120,7 @@ pub fn Valve.gap_with(self, thickness: Span) -> Span? {
       every fitted: Mm {
         if result is some(after)
             and @could_have(width)
-            and is_in(removed, @shim.thickness.low, @shim.thickness.high)
+            and @could_hold(removed)
             and is_in(fitted, thickness.low, thickness.high) {
           after.low <= width + removed - fitted <= after.high
         }
@@ -121,8 +129,9 @@ pub fn Valve.gap_with(self, thickness: Span) -> Span? {
   }
 
   :between(gap) = @gap() else return none
+  own = try @shim
   Span {
-    low: gap.low + @shim.thickness.low - thickness.high,
-    high: gap.high + @shim.thickness.high - thickness.low,
+    low: gap.low + own.thickness.low - thickness.high,
+    high: gap.high + own.thickness.high - thickness.low,
   }
 }

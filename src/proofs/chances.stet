@@ -4,14 +4,16 @@ part of recheck
 
 // Whether another shim would be safe in a valve whose gap was in `reading`.
 spec fn suits(valve: Valve, reading: Span, thickness: Span) -> Bool {
-  reading.low + valve.shim.thickness.low - thickness.high >= valve.clearance.low
-    and reading.high + valve.shim.thickness.high - thickness.low <= valve.clearance.high
+  valve.shim is some(own)
+    and reading.low + own.thickness.low - thickness.high >= valve.clearance.low
+    and reading.high + own.thickness.high - thickness.low <= valve.clearance.high
 }
 
 // How much of `gap` another shim would be safe for. It's negative if that's none of it.
 spec fn suited_width(valve: Valve, gap: Span, thickness: Span) -> Int {
-  low = valve.clearance.low.units - valve.shim.thickness.low.units + thickness.high.units
-  high = valve.clearance.high.units - valve.shim.thickness.high.units + thickness.low.units
+  own = valve.shim else return -1
+  low = valve.clearance.low.units - own.thickness.low.units + thickness.high.units
+  high = valve.clearance.high.units - own.thickness.high.units + thickness.low.units
   min(gap.high.units, high) - max(gap.low.units, low)
 }
 
@@ -20,9 +22,10 @@ spec fn would_solve(job: Job, at: Size, reading: Span, choice: Choice) -> Bool {
   at < job.valves.size and match choice {
     :keep => job.valves[at].clearance.span().contains(reading)
     :unsolved => false
-    :reuse(shim) => shim != at
-      and shim < job.shim_count()
-      and suits(job.valves[at], reading, job.shim(shim).thickness.span())
+    :reuse(number) => number != at
+      and number < job.shim_count()
+      and job.shim(number) is some(shim)
+      and suits(job.valves[at], reading, shim.thickness.span())
     :buy(shim) => shop.is_sold(job.shop, shim) and suits(job.valves[at], reading, shim.thickness())
   }
 }
