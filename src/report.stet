@@ -103,11 +103,18 @@ fn recheck_list(plan: Plan) -> Text {
 }
 
 fn recheck_advice(plan: Plan, at: Size) -> Text? {
-  match plan.job.valves[at].gap() {
+  valve = plan.job.valves[at]
+  match valve.gap() {
     :nothing_went_in =>
       "no gauge went in. If not even the thinnest does, measure with a thinner shim"
     :everything_went_in => "try thicker gauges until one doesn't go in"
     :contradictory => "a gauge went in, and one that's no thicker didn't"
+    // No shim could be chosen for such a gap, and it can't be measured once its own is out.
+    :between(_) if valve.shim is none and valve.changes() is none => {
+      width = valve.clearance.high - valve.clearance.low
+      limit = aim_text(valve, Span { low: width, high: width })
+      "get its gauges within {limit} of each other before you pull its shim"
+    }
     :between(gap) => {
       chance = try recheck.best_chance(plan, at)
       range = Lengths.show(chance.gap, gap.unit, :inward)
@@ -142,6 +149,11 @@ fn new_shim_text(job: Job, shim: NewShim) -> Text {
 fn gap_now(valve: Valve) -> Text { gap_text(valve, known_gap(valve).span()) }
 
 fn gap_text(valve: Valve, gap: Span) -> Text { Lengths.show(gap, known_gap(valve).unit, :outward) }
+
+// An unread shim has no unit of its own, so what's said of it is in its clearance's.
+fn aim_text(valve: Valve, range: Span) -> Text {
+  Lengths.show(range, valve.clearance.unit, :inward)
+}
 
 fn known_gap(valve: Valve) -> Measurement {
   :between(gap) = valve.gap() else panic("only a known gap is shown")

@@ -168,6 +168,27 @@ test "each gap that's worth measuring again has its reason" {
       """)
 }
 
+test "an unread valve whose gap is wider than its clearance has to be narrowed first" {
+  expect report_for("""
+    clearance inch 0.004-0.008in
+    valve a c shim ? go 0.05mm no-go 0.16mm
+    valve b c shim ? go 0.30mm no-go 0.50mm
+    valve c inch shim ? go 0.05mm no-go 0.16mm
+    valve d c shim ? go 0.05mm no-go 0.15mm
+    valve e c shim ? go 0.30mm no-go 0.40mm
+    valve f c shim ? go 0.05mm
+    """)
+    .contains("""
+      Measure again, before you swap or buy:
+        a: get its gauges within 0.10mm of each other before you pull its shim
+        b: get its gauges within 0.10mm of each other before you pull its shim
+        c: get its gauges within 0.004in of each other before you pull its shim
+        d: a reading within 0.10-0.15mm would solve 1 more valve
+        f: try thicker gauges until one doesn't go in
+
+      """)
+}
+
 test "a sliver that would also save a swap doesn't hide a wide reading that saves the purchase" {
   // The spare suits a gap from 0.06mm up. The valve's own shim only suits 0.1000-0.1016mm.
   expect report_for("valve a c shim 2.75mm go 0.002in no-go 0.004in\nspares 2.71mm")

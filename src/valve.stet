@@ -64,13 +64,27 @@ pub fn Valve.is_in_tolerance(self) -> Bool {
   @clearance.span().contains(gap.span())
 }
 
+// How much thicker than its own shim another may be, which is negative for a thinner one. It's none
+// if the gap has no range, or a wider one than the clearance.
+pub fn Valve.changes(self) -> Span? {
+  // They're exactly the changes that put the whole gap in tolerance.
+  claim every change: Mm {
+    if @gap() is :between(gap) {
+      (result is some(changes) and is_in(change, changes.low, changes.high))
+        == (@clearance.low + change <= gap.low and gap.high <= @clearance.high + change)
+    }
+  }
+
+  :between(gap) = @gap() else return none
+  (low, high) = (gap.high - @clearance.high, gap.low - @clearance.low)
+  if low <= high { Span { low, high } } else { none }
+}
+
 // The range that another shim's thickness has to lie in. It's none if the valve's own is unread, or
 // the measurements leave more doubt than the clearance has room for.
 pub fn Valve.needs(self) -> Span? {
-  :between(gap) = @gap() else return none
-  own = try @shim
-  low = gap.high + own.thickness.high - @clearance.high
-  high = gap.low + own.thickness.low - @clearance.low
+  (own, changes) = (try @shim, try @changes())
+  (low, high) = (own.thickness.high + changes.low, own.thickness.low + changes.high)
   if low <= high { Span { low, high } } else { none }
 }
 

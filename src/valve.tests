@@ -1,4 +1,4 @@
-import ./samples { exactly, measured }
+import ./samples { exactly, measured, unread }
 
 test "the gap is between the closest gauges, in whatever order they were tried" {
   valve = Valve {
@@ -41,4 +41,10 @@ test "doubt about a shim only counts if it comes out" {
   shim = Shim { thickness: Measurement { low: 2.7, high: 2.8 } }
   valve = Valve { ..measured(0, 0.13, 0.15), shim }
   expect valve.is_in_tolerance() and valve.needs() is none
+}
+
+test "the change that a gap needs is known without its shim" {
+  expect unread(0.05, 0.08).changes() == Span { low: -0.12, high: -0.05 }
+  expect unread(0.25, 0.35).changes() == Span { low: 0.15, high: 0.15 }
+  expect unread(0.25, 0.350000001).changes() is none
 }
