@@ -44,6 +44,8 @@ test "bad input gives exit code 2, and no plan" with scenarios {
     expect run_command("", input: "") == refused("the sheet has no valves")
     expect run_command("", input: good_sheet + "spares 2.70")
       == refused("line 3: '2.70' needs mm or in after it, with no space")
+    expect run_command("", input: good_sheet + "spares ?")
+      == refused("line 3: '?' isn't a length such as 2.75mm, 0.004in, 0.11-0.20mm or 2.75+-0.005mm")
   })
 }
 
@@ -52,5 +54,109 @@ test "lost output gives exit code 3" with scenarios {
     process = start_command("sheet")
     process.close_output()
     expect process.wait_for_exit(1m) == 3
+  })
+}
+
+test "from the gaps alone, it says which shims to pull and how each has to change" with scenarios {
+  sheet_text = """
+    clearance intake 0.11-0.20mm
+    clearance exhaust 0.21-0.30mm
+    valve 1a intake shim ? go 0.05mm no-go 0.08mm
+    valve 1b intake shim ? go 0.13mm no-go 0.15mm
+    valve 2a exhaust shim ? go 0.20mm no-go 0.23mm
+    valve 2b exhaust shim ? go 0.33mm no-go 0.35mm
+    spares 2.70mm
+    """
+
+  stdout = """
+    Swap list: nothing to swap
+      Leave alone: 1b
+
+    Shopping list: nothing to buy
+      This assumes steps of 0.05mm. Add a shop line to the sheet for other sizes.
+      Not final: read the shims listed below first.
+
+    NOT SOLVED: 3 valves, left with the same shim
+      1a: its gap is 0.05-0.08mm, and its shim hasn't been read
+      2a: its gap is 0.20-0.23mm, and its shim hasn't been read
+      2b: its gap is 0.33-0.35mm, and its shim hasn't been read
+
+    Measure again, before you swap or buy:
+      2a: a reading within 0.21-0.23mm would solve 1 more valve
+
+    Pull and read, once the gaps are measured:
+      1a: it needs a shim that's 0.06-0.12mm thinner
+      2a: it needs a shim that's 0.01-0.07mm thinner
+      2b: it needs a shim that's 0.05-0.12mm thicker
+
+    """
+
+  with_tool(() => {
+    expect run_command("", input: sheet_text) == CommandResult { exit_code: 1, stdout }
+  })
+}
+
+test "a shim isn't pulled until its gap is known well enough" with scenarios {
+  sheet_text = """
+    clearance intake 0.11-0.20mm
+    valve a intake shim ? go 0.05mm no-go 0.15mm
+    valve b intake shim ? no-go 0.04mm
+    valve c intake shim ? go 0.25mm no-go 0.34mm
+    shop 1.20-3.50mm step 0.05mm
+    """
+
+  stdout = """
+    Swap list: nothing to swap
+
+    Shopping list: nothing to buy
+      Not final: read the shims listed below first.
+
+    NOT SOLVED: 3 valves, left with the same shim
+      a: its gap is 0.05-0.15mm, and its shim hasn't been read
+      b: the gauges don't give a range for its gap
+      c: its gap is 0.25-0.34mm, and its shim hasn't been read
+
+    Measure again, before you swap or buy:
+      a: get its gauges within 0.09mm of each other before you pull its shim
+      b: no gauge went in. If not even the thinnest does, measure with a thinner shim
+
+    Pull and read, once the gaps are measured:
+      c: it needs a shim that's 0.14mm thicker
+
+    """
+
+  with_tool(() => {
+    expect run_command("", input: sheet_text) == CommandResult { exit_code: 1, stdout }
+  })
+}
+
+test "a shim isn't pulled just to save swaps" with scenarios {
+  sheet_text = """
+    clearance intake 0.10-0.20mm
+    valve a intake shim 2.75mm go 0.05mm no-go 0.08mm
+    valve b intake shim 2.69mm go 0.15mm no-go 0.18mm
+    valve c intake shim 2.73mm go 0.15mm no-go 0.18mm
+    valve d intake shim ? go 0.17mm no-go 0.20mm
+    """
+
+  stdout = """
+    Swap list: 3 of 4 valves
+      Valve  Gap now      Take out  Put in  From     Gap after
+      a      0.05-0.08mm  2.75mm    2.69mm  valve b  0.11-0.14mm
+      b      0.15-0.18mm  2.69mm    2.73mm  valve c  0.11-0.14mm
+      c      0.15-0.18mm  2.73mm    2.75mm  valve a  0.13-0.16mm
+      Leave alone: d
+
+    Shopping list: nothing to buy
+
+    Measure again, before you swap or buy:
+      b: a reading within 0.16-0.18mm would save 1 swap
+
+    Pull and read: nothing
+
+    """
+
+  with_tool(() => {
+    expect run_command("", input: sheet_text) == CommandResult { stdout }
   })
 }

@@ -8,7 +8,15 @@ import ./shop { NewShim, usual_sizes }
 import ./valve { Valve }
 
 pub fn write(plan: Plan) -> Text {
-  sections = [swap_list(plan), shopping_list(plan), unsolved_list(plan), recheck_list(plan)]
+  pulls = advice_lines(plan.job, at => pull_advice(plan, at))
+  sections = [
+    swap_list(plan),
+    shopping_list(plan, is_final: pulls.is_empty()),
+    unsolved_list(plan),
+    recheck_list(plan),
+    pull_list(plan.job, pulls),
+  ]
+
   sections.filter(section => not section.is_empty()).join("\n")
 }
 
@@ -44,7 +52,7 @@ fn swap_row(valve: Valve, label: Str, from: Str, thickness: Span) -> List<Text> 
   [valve.name, gap_now(valve), own.label, label, from, gap_text(valve, after)]
 }
 
-fn shopping_list(plan: Plan) -> Text {
+fn shopping_list(plan: Plan, is_final: Bool) -> Text {
   var buyers = Map<NewShim, List<Text>>()
   for at, valve in plan.job.valves {
     if plan.choices[at] is :buy(shim) { buyers.get_or_insert(shim, []).push(valve.name) }
@@ -61,6 +69,10 @@ fn shopping_list(plan: Plan) -> Text {
   // What's on sale matters unless the garage's own shims solve every valve.
   if plan.job.shop == [usual_sizes] and (purchases > 0 or unsolved > 0) {
     text.add("  This assumes steps of 0.05mm. Add a shop line to the sheet for other sizes.\n")
+  }
+
+  if not is_final {
+    text.add("  Not final: read the shims listed below first.\n")
   }
 
   text
@@ -93,11 +105,7 @@ fn why_unsolved(valve: Valve) -> Text {
 }
 
 fn recheck_list(plan: Plan) -> Text {
-  var lines = ""
-  for at, valve in plan.job.valves {
-    if recheck_advice(plan, at) is some(advice) { lines.add("  {valve.name}: {advice}\n") }
-  }
-
+  lines = advice_lines(plan.job, at => recheck_advice(plan, at))
   if lines.is_empty() { return "Measure again: nothing\n" }
   "Measure again, before you swap or buy:\n{lines}"
 }
@@ -121,6 +129,36 @@ fn recheck_advice(plan: Plan, at: Size) -> Text? {
       "a reading within {range} would {gain_text(chance.gain)}"
     }
   }
+}
+
+fn pull_list(job: Job, lines: Str) -> Text {
+  if job.valves.all(valve => valve.shim is not none) { return "" }
+  if lines.is_empty() { return "Pull and read: nothing\n" }
+  "Pull and read, once the gaps are measured:\n{lines}"
+}
+
+fn pull_advice(plan: Plan, at: Size) -> Text? {
+  valve = plan.job.valves[at]
+  if valve.shim is not none or valve.is_in_tolerance() { return none }
+
+  // The gap is out of tolerance, so the changes are all on one side of 0.
+  changes = try valve.changes()
+  if changes.low > 0 {
+    return "it needs a shim that's {aim_text(valve, changes)} thicker"
+  }
+
+  thinning = Span { low: -changes.high, high: -changes.low }
+  "it needs a shim that's {aim_text(valve, thinning)} thinner"
+}
+
+// A line for each valve that there's advice for, in the sheet's order.
+fn advice_lines(job: Job, advise: fn(Size) -> Text?) -> Text {
+  var lines = ""
+  for at, valve in job.valves {
+    if advise(at) is some(advice) { lines.add("  {valve.name}: {advice}\n") }
+  }
+
+  lines
 }
 
 fn gain_text(gain: Gain) -> Text {

@@ -195,6 +195,28 @@ test "a sliver that would also save a swap doesn't hide a wide reading that save
     .ends_with("  a: a reading within 0.0024-0.0040in would save 1 purchase\n")
 }
 
+test "a change is in the clearance's unit, or in millimeters if rounding would leave nothing" {
+  expect report_for("""
+    clearance inch 0.004-0.008in
+    valve a inch shim ? go 0.05mm no-go 0.08mm
+    valve b inch shim ? go 0.25mm no-go 0.351mm
+    valve c c shim ? go 0.009in no-go 0.010in
+    valve d c shim 2.75mm go 0.05mm no-go 0.08mm
+    """)
+    .ends_with("""
+      Pull and read, once the gaps are measured:
+        a: it needs a shim that's 0.0021-0.0048in thinner
+        b: it needs a shim that's 0.1478-0.1484mm thicker
+        c: it needs a shim that's 0.0540-0.1286mm thicker
+
+      """)
+}
+
+test "the shopping list is final if there's no shim to pull yet" {
+  printed = report_for("valve a c shim ? {each("go 0.05mm", "go 0.05mm no-go 0.16mm")}")
+  expect printed.ends_with("\n\nPull and read: nothing\n") and not printed.contains("Not final")
+}
+
 fn gain_in_words(fall: Tally) -> Text {
   (solved, unbought, unswapped) = fall
   if solved > 0 { return "solve {solved.with_noun("more valve")}" }
