@@ -40,3 +40,23 @@ pub port Lengths {
 pub fn Measurement.span(self) -> Span { Span { low: @low, high: @high } }
 
 pub fn Span.contains(self, other: Span) -> Bool { @low <= other.low and other.high <= @high }
+
+// The part of this range from `low` to `high`.
+pub fn Span.part(self, low: Mm, high: Mm) -> Span? {
+  (from, to) = (max(@low, low), min(@high, high))
+  if from <= to { Span { low: from, high: to } } else { none }
+}
+
+// The same lengths, shortest first, with any ranges that touch or overlap joined into one.
+pub fn merged(spans: [Span]) -> List<Span> {
+  var runs = List<Span>()
+  for span in spans.sorted_by(span => span.low) {
+    if runs.last() is some(last) and span.low <= last.high {
+      runs[runs.size - 1] = Span { low: last.low, high: max(last.high, span.high) }
+    } else {
+      runs.push(span)
+    }
+  }
+
+  runs
+}

@@ -62,3 +62,11 @@ test "rounding outward loses no length, and rounding inward adds none" (
   expect span.low - wide.low < 0.00254 and wide.high - span.high < 0.00254
   expect narrow.low - span.low < 0.00254 and span.high - narrow.high < 0.00254
 }
+
+test "ranges that touch or overlap are merged, and others aren't" {
+  spans = [(5, 6), (1, 2), (2, 2), (8, 8), (2, 3), (4, 7)].map(((low, high)) => {
+    Span { low: Mm.units(low), high: Mm.units(high) }
+  })
+
+  expect merged(spans).map(span => (span.low.units, span.high.units)) == [(1, 3), (4, 7), (8, 8)]
+}

@@ -89,3 +89,28 @@ pub fn best_within(shop: [Sizes], needed: Span) -> NewShim? {
     .filter_map(sizes => sizes.best_within(needed))
     .min_by(shim => (off_center(shim.size, needed), shim.size))
 }
+
+// The thicknesses within `range` that have a replacement on this line: a shim that's sure to be
+// thicker by one of `changes`.
+pub fn Sizes.replaceable(self, range: Span, changes: Span) -> List<Span> {
+  // A size replaces the thicknesses from `size + below` to `size + above`.
+  (below, above) = (@error - changes.high, -@error - changes.low)
+  if below > above { return [] }
+
+  // If each size takes over from the one before, there's no need to visit them, however many.
+  last = (@thickest - @thinnest).units / @step.units
+  if @step <= above - below {
+    run = range.part(@thinnest + below, @thinnest + @step * last + above) else return []
+    return [run]
+  }
+
+  from = max((range.low - above - @thinnest).units.ceil_div(@step.units), 0)
+  to = min((range.high - below - @thinnest).units.floor_div(@step.units), last)
+  var parts = List<Span>()
+  for count in from..to + 1 {
+    size = @thinnest + @step * count
+    if range.part(size + below, size + above) is some(part) { parts.push(part) }
+  }
+
+  parts
+}

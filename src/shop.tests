@@ -52,3 +52,30 @@ test "it agrees with trying every size" (
   sizes = Sizes { thinnest: Mm.units(thinnest), thickest: Mm.units(thickest), step: Mm.units(step) }
   expect size_for([sizes], Mm.units(low), Mm.units(high))?.units == expected
 }
+
+test "a thickness is replaceable just if the shop has a shim for it" (numbers: [u8; 8]) {
+  [first, extent, step, error, low, width, change, slack] = numbers
+  sizes = Sizes {
+    thinnest: Mm.units(10 + first % 20),
+    thickest: Mm.units(10 + first % 20 + extent % 30),
+    step: Mm.units(1 + step % 8),
+    error: Mm.units(error % 3),
+  }
+
+  range = Span { low: Mm.units(low % 30), high: Mm.units(low % 30 + width % 40) }
+  least = Int(change % 10) - 8
+  changes = Span { low: Mm.units(least), high: Mm.units(least + slack % 10) }
+  parts = sizes.replaceable(range, changes)
+  for units in 0..80 {
+    own = Span { low: Mm.units(units), high: Mm.units(units) }
+    needed = Span { low: own.low + changes.low, high: own.high + changes.high }
+    expect parts.any(part => part.contains(own))
+      == (range.contains(own) and sizes.best_within(needed) is not none)
+  }
+}
+
+test "the finest shop replaces one range of thicknesses" {
+  sizes = Sizes { thinnest: 1, thickest: 1000, step: 0.000000001 }
+  expect sizes.replaceable(Span { low: 0, high: 900 }, Span { low: -0.01, high: 0.02 })
+    == [Span { low: 0.98, high: 900 }]
+}
