@@ -1,5 +1,6 @@
-// A slow and obvious version of the spec, which tries every plan and every closer reading. It
-// counts in whole nanometers, and calls the program only to hand it a sheet.
+// A slow and obvious version of the spec, which tries every plan, every closer reading and
+// every thickness of an unread shim. It counts in whole nanometers, and calls the program only to
+// hand it a sheet.
 import random
 import ./job { Job }
 import ./lengths { Mm, Unit }
@@ -128,7 +129,7 @@ fn ModelValve.reading(self, low: Int, high: Int) -> ModelValve {
 
 fn ModelValve.permits(self, gap: Int) -> Bool { @clearance.low <= gap <= @clearance.high }
 
-fn ModelValve.is_good(self) -> Bool {
+pub fn ModelValve.is_good(self) -> Bool {
   @go.low < @no_go.high and @permits(@go.low) and @permits(@no_go.high)
 }
 
@@ -203,12 +204,17 @@ fn Garage.scores(
   scores
 }
 
-// How far the first count to change would fall, if a new reading put one valve's gap from `low` to
-// `high`. The other counts are 0.
+// What it would gain if a new reading put one valve's gap from `low` to `high`.
 pub fn Garage.gain_if(self, at: Size, low: Int, high: Int) -> Tally {
-  var remeasured = copy self
-  remeasured.valves[at] = @valves[at].reading(low, high)
-  (now, later) = (@best_score(), remeasured.best_score())
+  @gain_with(at, @valves[at].reading(low, high))
+}
+
+// How far the first count to change would fall, if one valve turned out to be like this. The other
+// counts are 0.
+fn Garage.gain_with(self, at: Size, valve: ModelValve) -> Tally {
+  var changed = copy self
+  changed.valves[at] = valve
+  (now, later) = (@best_score(), changed.best_score())
   falls = [(now.0 - later.0, 0, 0), (0, now.1 - later.1, 0), (0, 0, now.2 - later.2)]
   falls.first_where(fall => fall != no_gain) else no_gain
 }
@@ -239,6 +245,30 @@ fn Garage.edges(self, at: Size) -> List<Int> {
   }
 
   edges + [gap.high]
+}
+
+// The most that any exact thickness of a valve's unread shim gains, and the ends of each range that
+// gains it. It walks over all that a drawn valve could use, by half a grain so as to see the space
+// between two ranges, and plans again wherever anything starts or stops suiting a valve.
+pub fn Garage.best_thicknesses(self, at: Size) -> (Tally, List<(Int, Int)>) {
+  shims = @shims().filter_map(shim => shim) + @on_sale()
+  var stretches = List<(Tally, Int, Int)>(), suited_before = List<Bool>()
+  for thickness in 235 * hundredth..305 * hundredth by grain / 2 {
+    own = Range { low: thickness, high: thickness }
+    valve = ModelValve { ..@valves[at], shim: own }
+    suited =
+      shims.map(shim => valve.is_good_with(shim)) + @valves.map(other => other.is_good_with(own))
+    if suited != suited_before {
+      gain = @gain_with(at, valve)
+      if stretches.last()?.0 != gain { stretches.push((gain, thickness, thickness)) }
+    }
+
+    stretches[stretches.size - 1].2 = thickness
+    suited_before = suited
+  }
+
+  best = stretches.map(stretch => stretch.0).max() else panic("some thickness was tried")
+  (best, stretches.filter(stretch => stretch.0 == best).map(((_, low, high)) => (low, high)))
 }
 
 pub fn hundredths(count: Int) -> Mm { Mm.units(count * 10_000_000) }

@@ -1,0 +1,55 @@
+import ./lengths { Length }
+import ./model { nanometers, no_gain }
+import ./samples { job_of, measured, unread }
+
+fn range(low: Length, high: Length) -> Span { Span { low, high } }
+
+test "a good valve's shim is worth reading if a spare could take its place" {
+  job = job_of([measured(2.75, 0.05, 0.08), unread(0.15, 0.18)], [2.72])
+  expect best_prospect(Plan(job), 1)
+    == Prospect { thicknesses: [range(2.67, 2.7)], gain: Gain { purchases: 1 } }
+}
+
+test "buying its replacement saves nothing" {
+  expect best_prospect(Plan(job_of([measured(2.75, 0.03, 0.05), unread(0.15, 0.18)])), 1) is none
+}
+
+test "only the thicknesses with the greatest gain are named" {
+  // The shop has nothing as thick as the second valve needs.
+  valves = [measured(2.75, 0.05, 0.08), measured(3.25, 0.05, 0.08), unread(0.15, 0.18)]
+  expect best_prospect(Plan(job_of(valves, [2.72, 3.22])), 2)
+    == Prospect { thicknesses: [range(3.17, 3.2)], gain: Gain { solved: 1 } }
+}
+
+test "a thickness that no sheet can have isn't named, and gains nothing" {
+  expect best_prospect(Plan(job_of([measured(0.09, 0.01, 0.02), unread(0.18, 0.2)], [0.05])), 1)
+    is none
+  expect best_prospect(Plan(job_of([measured(0.1, 0.01, 0.02), unread(0.18, 0.2)], [0.05])), 1)
+    == Prospect { thicknesses: [range(0, 0.01)], gain: Gain { solved: 1 } }
+  expect best_prospect(Plan(job_of([measured(999.9, 0.28, 0.3), unread(0.1, 0.12)], [999.95])), 1)
+    == Prospect { thicknesses: [range(1000, 1000)], gain: Gain { solved: 1 } }
+}
+
+test "it agrees with trying every thickness in the model" {
+  var solving = 0, saving = 0, split = 0
+  for seed in 0..600 {
+    garage = model.partly_read_garage(u64(seed), 2 + seed % 4)
+    plan = Plan(garage.job())
+    for at, valve in garage.valves {
+      if valve.shim is not none or not valve.is_good() { continue }
+      (best, ranges) = garage.best_thicknesses(at)
+      prospect = best_prospect(plan, at) else {
+        expect (best.0, best.1) == (0, 0)
+        continue
+      }
+
+      expect (prospect.gain.solved, prospect.gain.purchases, 0) == best and best > no_gain
+      expect prospect.thicknesses.map(span => (nanometers(span.low), nanometers(span.high)))
+        == ranges
+      if best.0 > 0 { solving += 1 } else { saving += 1 }
+      if ranges.size > 1 { split += 1 }
+    }
+  }
+
+  expect solving > 30 and saving > 30 and split > 10
+}
