@@ -160,3 +160,142 @@ test "a shim isn't pulled just to save swaps" with scenarios {
     expect run_command("", input: sheet_text) == CommandResult { stdout }
   })
 }
+
+test "a good valve is listed with every thickness that would save a purchase" with scenarios {
+  sheet_text = """
+    clearance intake 0.11-0.20mm
+    valve a intake shim 2.75mm go 0.05mm no-go 0.08mm
+    valve b intake shim 2.50mm go 0.05mm no-go 0.08mm
+    valve c intake shim ? go 0.15mm no-go 0.18mm
+    valve d intake shim ? go 0.11mm no-go 0.13mm
+    spares 2.70mm 2.45mm
+    """
+
+  stdout = """
+    Swap list: 2 of 4 valves
+      Valve  Gap now      Take out  Put in  From  Gap after
+      a      0.05-0.08mm  2.75mm    2.65mm  shop  0.15-0.18mm
+      b      0.05-0.08mm  2.50mm    2.40mm  shop  0.15-0.18mm
+      Leave alone: c, d
+
+    Shopping list: 2 shims
+      1 x 2.40mm for b
+      1 x 2.65mm for a
+      This assumes steps of 0.05mm. Add a shop line to the sheet for other sizes.
+      Not final: read the shims listed below first.
+
+    Measure again, before you swap or buy:
+      a: a reading within 0.06-0.08mm would save 1 purchase
+      b: a reading within 0.06-0.08mm would save 1 purchase
+
+    Pull and read, once the gaps are measured:
+      c: a shim of 2.41-2.44mm or 2.66-2.69mm would save 1 purchase
+
+    """
+
+  with_tool(() => {
+    expect run_command("", input: sheet_text) == CommandResult { stdout }
+  })
+}
+
+test "a range of thicknesses may be a single one" with scenarios {
+  sheet_text = """
+    clearance intake 0.11-0.20mm
+    valve a intake shim 2.75mm go 0.03mm no-go 0.10mm
+    valve b intake shim ? go 0.13mm no-go 0.15mm
+    shop 2.50-3.00mm step 0.10mm
+    """
+
+  stdout = """
+    Swap list: nothing to swap
+      Leave alone: b
+
+    Shopping list: nothing to buy
+      Not final: read the shims listed below first.
+
+    NOT SOLVED: 1 valve, left with the same shim
+      a: its gap is 0.03-0.10mm, and it needs a shim of 2.65-2.67mm, which isn't sold or free
+
+    Measure again, before you swap or buy:
+      a: a reading within 0.06-0.10mm would solve 1 more valve
+
+    Pull and read, once the gaps are measured:
+      b: a shim of 2.65mm would solve 1 more valve
+
+    """
+
+  with_tool(() => {
+    expect run_command("", input: sheet_text) == CommandResult { exit_code: 1, stdout }
+  })
+}
+
+test "changes and thicknesses are in the unit of the clearance" with scenarios {
+  sheet_text = """
+    clearance intake 0.004-0.008in
+    valve a intake shim 0.110in go 0.002in no-go 0.003in
+    valve b intake shim ? go 0.006in no-go 0.007in
+    valve c intake shim ? go 0.23mm no-go 0.25mm
+    spares 0.109in
+    shop 0.100-0.120in step 0.002in
+    """
+
+  stdout = """
+    Swap list: 1 of 3 valves
+      Valve  Gap now        Take out  Put in   From  Gap after
+      a      0.002-0.003in  0.110in   0.106in  shop  0.006-0.007in
+      Leave alone: b
+
+    Shopping list: 1 shim
+      1 x 0.106in for a
+      Not final: read the shims listed below first.
+
+    NOT SOLVED: 1 valve, left with the same shim
+      c: its gap is 0.23-0.25mm, and its shim hasn't been read
+
+    Measure again: nothing
+
+    Pull and read, once the gaps are measured:
+      b: a shim of 0.107-0.108in would save 1 purchase
+      c: it needs a shim that's 0.0019-0.0050in thicker
+
+    """
+
+  with_tool(() => {
+    expect run_command("", input: sheet_text) == CommandResult { exit_code: 1, stdout }
+  })
+}
+
+test "one shim may solve a chain of valves" with scenarios {
+  sheet_text = """
+    clearance intake 0.10-0.20mm
+    valve a intake shim 2.75mm go 0.03mm no-go 0.05mm
+    valve b intake shim 2.68mm go 0.03mm no-go 0.05mm
+    valve c intake shim 2.61mm go 0.03mm no-go 0.05mm
+    valve d intake shim ? go 0.10mm no-go 0.12mm
+    shop 2.40-2.45mm step 0.05mm
+    """
+
+  stdout = """
+    Swap list: nothing to swap
+      Leave alone: d
+
+    Shopping list: nothing to buy
+      Not final: read the shims listed below first.
+
+    NOT SOLVED: 3 valves, left with the same shim
+      a: its gap is 0.03-0.05mm, and it needs a shim of 2.60-2.68mm, which isn't sold or free
+      b: its gap is 0.03-0.05mm, and it needs a shim of 2.53-2.61mm, which isn't sold or free
+      c: its gap is 0.03-0.05mm, and it needs a shim of 2.46-2.54mm, which isn't sold or free
+
+    Measure again, before you swap or buy:
+      c: a reading within 0.03-0.04mm would solve 3 more valves
+
+    Pull and read, once the gaps are measured:
+      d: a shim of 2.46-2.53mm would solve 3 more valves
+
+    """
+
+  with_tool(() => {
+    expect run_command("", input: sheet_text) == CommandResult { exit_code: 1, stdout }
+  })
+}

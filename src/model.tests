@@ -209,6 +209,11 @@ pub fn Garage.gain_if(self, at: Size, low: Int, high: Int) -> Tally {
   @gain_with(at, @valves[at].reading(low, high))
 }
 
+// What it would gain if a valve's unread shim turned out to be exactly this thick.
+pub fn Garage.gain_if_read(self, at: Size, thickness: Int) -> Tally {
+  @gain_with(at, ModelValve { ..@valves[at], shim: Range { low: thickness, high: thickness } })
+}
+
 // How far the first count to change would fall, if one valve turned out to be like this. The other
 // counts are 0.
 fn Garage.gain_with(self, at: Size, valve: ModelValve) -> Tally {

@@ -3,6 +3,7 @@ import unicode
 import ./job { Job, Score }
 import ./lengths { Lengths, Measurement, Span }
 import ./plan { Plan }
+import ./pull
 import ./recheck { Gain }
 import ./shop { NewShim, usual_sizes }
 import ./valve { Valve }
@@ -139,7 +140,12 @@ fn pull_list(job: Job, lines: Str) -> Text {
 
 fn pull_advice(plan: Plan, at: Size) -> Text? {
   valve = plan.job.valves[at]
-  if valve.shim is not none or valve.is_in_tolerance() { return none }
+  if valve.shim is not none { return none }
+  if valve.is_in_tolerance() {
+    prospect = try pull.best_prospect(plan, at)
+    thicknesses = prospect.thicknesses.map(range => aim_text(valve, range))
+    return "a shim of {thicknesses.join(" or ")} would {gain_text(prospect.gain)}"
+  }
 
   // The gap is out of tolerance, so the changes are all on one side of 0.
   changes = try valve.changes()

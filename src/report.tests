@@ -250,6 +250,34 @@ test "each printed range gives the printed gain in the model, though inches are 
   expect inch_count > 50
 }
 
+test "each printed thickness gives the printed gain in the model, though inches are rounded" {
+  var inch_count = 0
+  for seed in 600..1200 {
+    garage = model.partly_read_garage(u64(seed), 2 + seed % 4)
+    plan = Plan(garage.job())
+    for at, valve in garage.valves {
+      if valve.shim is not none or not valve.is_good() { continue }
+      advice = pull_advice(plan, at) else continue
+      (best, ranges) = garage.best_thicknesses(at)
+      (thicknesses, promise) = advice.trim_prefix("a shim of ").cut_text(" would ")
+      expect promise == gain_in_words(best)
+
+      named = thicknesses.split_text(" or ").map(range => Lengths.read(range))
+      expect named.size == ranges.size
+      for index, range in named {
+        (low, high) = (nanometers(range.low), nanometers(range.high))
+        expect garage.gain_if_read(at, low) == best and garage.gain_if_read(at, high) == best
+
+        // Rounding may take up to 0.0001in off each end.
+        expect 0 <= low - ranges[index].0 < 2540 and 0 <= ranges[index].1 - high < 2540
+        if range.unit is :inch { inch_count += 1 }
+      }
+    }
+  }
+
+  expect inch_count > 10
+}
+
 // Each end of Length's range, the smallest step in each unit, and some ordinary values.
 table Extreme | text: Str {
   zero        | "0mm"
@@ -282,6 +310,32 @@ test "any sheet of extreme lengths is either refused or planned" {
   }
 
   expect planned > 300
+}
+
+test "any sheet of extreme lengths with an unread shim is either refused or planned" {
+  var rng = random.new(2), planned = 0, listed = 0
+  for _ in 0..3000 {
+    words = List.filled_by(7, _ => Extreme.all[rng.below(Extreme.all.size)].text)
+    clearance = ["0-1000mm", "0-0.000000001mm", "0.004-0.008in", "999-1000mm"][rng.below(4)]
+    job = sheet.read("""
+      clearance c {clearance}
+      clearance any 0-1000mm
+      valve a c shim {words[0]} go {words[1]} no-go {words[2]}
+      valve b {["c", "any"][rng.below(2)]} shim ? go 0mm no-go {words[3]}
+      valve c any shim ? go 0.1mm no-go 0.005in
+      spares {words[4]}
+      shop {words[5]} step {words[6]}
+      """) catch _ {
+      continue
+    }
+
+    printed = write(Plan(job))
+    expect printed.contains("\nPull and read")
+    planned += 1
+    if printed.contains(": a shim of ") { listed += 1 }
+  }
+
+  expect planned > 600 and listed > 10
 }
 
 const twin: [u8] = embed "../examples/twin.txt"
