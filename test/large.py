@@ -7,6 +7,7 @@ import os
 import random
 import re
 import subprocess
+import time
 from collections import Counter, namedtuple
 from fractions import Fraction
 from functools import cache
@@ -25,7 +26,8 @@ SHOP_LINES = [
 # No drawn valve could use a size beyond these, which stand in for a sheet with no shop line.
 USUAL_SHOP = [("2-4mm", "0.05mm", None)]
 
-# A gauge is None if there's none of that kind. Each spare is a thickness and a count.
+# A gauge is None if there's none of that kind, and an unread shim is "?". Each spare is a thickness
+# and a count.
 Valve = namedtuple("Valve", "kind shim go no_go")
 Sheet = namedtuple("Sheet", "valves spares shop")
 
@@ -85,6 +87,25 @@ def hard_sheet(seed, valve_count, spare_count):
     return Sheet(valves, spares, rng.sample(SHOP_LINES, rng.randint(1, 3)))
 
 
+def half_read(sheet):
+    """Every other shim is unread, and two in three of those valves are in tolerance."""
+    valves = dict(sheet.valves)
+    for number, name in enumerate(list(valves)[1::2]):
+        valves[name] = valves[name]._replace(shim="?")
+        if number % 3 < 2:
+            go = (11 if valves[name].kind == "intake" else 21) + number % 7
+            valves[name] = valves[name]._replace(go=f"0.{go}mm", no_go=f"0.{go + 2}mm")
+    return sheet._replace(valves=valves)
+
+
+def crowded_sheet():
+    """Every unread shim could help every tight valve, and be replaced by any of 100 spares."""
+    valves = {f"v{n}": Valve("intake", f"2.7{n:02}mm", "0.05mm", "0.08mm") for n in range(16)}
+    valves |= {f"u{n}": Valve("intake", "?", "0.18mm", f"0.19{n % 10}mm") for n in range(16)}
+    spares = [(f"2.{6800 + 3 * n}mm", 1) for n in range(100)]
+    return Sheet(valves, spares, [("2.68-3mm", "0.001mm", None)])
+
+
 def sheet_text(sheet):
     lines = [f"clearance {kind} {limits}" for kind, limits in CLEARANCES.items()]
     for name, (kind, shim, go, no_go) in sheet.valves.items():
@@ -114,6 +135,8 @@ def gap_after(valve, fitted=None):
     if not valve.go or not valve.no_go or ends(valve.go)[0] >= ends(valve.no_go)[1]:
         return None
     low, high = ends(valve.go)[0], ends(valve.no_go)[1]
+    if fitted and valve.shim == "?":
+        return None
     if fitted:
         low, high = low + ends(valve.shim)[0] - fitted[1], high + ends(valve.shim)[1] - fitted[0]
     return low, high
@@ -158,12 +181,12 @@ def least_cost(costs):
 def best_score(sheet):
     """The fewest unsolved valves, then purchases, then swaps. Every spare is laid out."""
     swap, purchase, unsolved = 1, 10**6, 10**12
-    shims = [ends(valve.shim) for valve in sheet.valves.values()]
+    shims = [valve.shim != "?" and ends(valve.shim) for valve in sheet.valves.values()]
     shims += [ends(shim) for shim, count in sheet.spares for _ in range(count)]
     new_shims = [(size - error, size + error) for size, error in on_sale(sheet)]
     costs = []
     for at, valve in enumerate(sheet.valves.values()):
-        row = {number: swap for number, shim in enumerate(shims) if is_good(valve, shim)}
+        row = {number: swap for number, shim in enumerate(shims) if shim and is_good(valve, shim)}
         row[at] = 0 if is_good(valve) else unsolved
         if any(is_good(valve, shim) for shim in new_shims):
             row["shop", at] = purchase + swap
@@ -207,7 +230,7 @@ def carry_out(sheet, printed):
 
     for name, now, removed, label, source, after in swaps:
         valve = sheet.valves[name]
-        assert removed == valve.shim
+        assert removed == valve.shim != "?"
         assert bench[source, label] > 0, f"{name} gets a shim that isn't on the bench"
         bench[source, label] -= 1
         fitted = bought_range(sheet, label) if source == "shop" else ends(label)
@@ -227,11 +250,29 @@ def carry_out(sheet, printed):
     return score
 
 
+def gain_with(sheet, score, name, valve):
+    """Words the first count that would change if one valve turned out to be like this."""
+    later = best_score(sheet._replace(valves=sheet.valves | {name: valve}))
+    wordings = ["solve {} more valve", "save {} purchase", "save {} swap"]
+    gains = (words.format(a - b) for words, a, b in zip(wordings, score, later) if a != b)
+    return next(gains, None)
+
+
+def is_too_wide_to_pull(valve):
+    gap, (low, high) = gap_after(valve), ends(CLEARANCES[valve.kind])
+    return valve.shim == "?" and gap is not None and gap[1] - gap[0] > high - low
+
+
 def measure_again(sheet, printed, score):
     """Takes each reading that's asked for, and checks that it gains what was promised."""
     advice = dict(re.findall(r"^  (\w+): (.*)", section(printed, "Measure again"), re.MULTILINE))
     for name, valve in sheet.valves.items():
         line = advice.get(name, "")
+        if is_too_wide_to_pull(valve):
+            width = {"intake": "0.09mm", "exhaust": "0.004in"}[valve.kind]
+            assert line == f"get its gauges within {width} of each other before you pull its shim"
+            continue
+
         promise = re.fullmatch(r"a reading within (\S+)-(\S+)(mm|in) would (.+?)s?", line)
         if not promise:
             assert (name in advice) == (gap_after(valve) is None)
@@ -240,15 +281,38 @@ def measure_again(sheet, printed, score):
         low, high, unit, gain = promise.groups()
         remeasured = valve._replace(go=low + unit, no_go=high + unit)
         assert covers(gap_after(valve), gap_after(remeasured))
-        later = best_score(sheet._replace(valves=sheet.valves | {name: remeasured}))
-        wordings = ["solve {} more valve", "save {} purchase", "save {} swap"]
-        gains = [words.format(a - b) for words, a, b in zip(wordings, score, later) if a != b]
-        assert gains[:1] == [gain], f"{name} would {gains}, and not {gain}"
+        assert gain_with(sheet, score, name, remeasured) == gain, f"{name} wouldn't {gain}"
         seen["a closer reading"] += 1
 
 
-def check_engine(sheet):
+def pull_and_read(sheet, printed, score):
+    """Tries both ends of each change and each range of thicknesses that's named."""
+    listing = section(printed, "Pull and read")
+    advice = dict(re.findall(r"^  (\w+): (.*)", listing, re.MULTILINE))
+    assert bool(listing) == any(valve.shim == "?" for valve in sheet.valves.values())
+    assert bool(advice) == ("Not final" in printed)
+    for name, valve in sheet.valves.items():
+        if valve.shim != "?" or gap_after(valve) is None or is_too_wide_to_pull(valve):
+            assert name not in advice
+        elif not is_good(valve):
+            changes, way = advice[name].removeprefix("it needs a shim that's ").split()
+            for change in ends(changes):
+                fitted = 3 + {"thicker": change, "thinner": -change}[way]
+                assert is_good(valve._replace(shim="3mm"), (fitted, fitted)), f"{name} is out"
+            seen["a change"] += 1
+        elif name in advice:
+            ranges, gain = re.fullmatch(r"a shim of (.+) would (.+?)s?", advice[name]).groups()
+            for numbers, unit in re.findall(r"(\S+)(mm|in)", ranges):
+                for number in numbers.split("-"):
+                    read = valve._replace(shim=number + unit)
+                    assert gain_with(sheet, score, name, read) == gain, f"{name} wouldn't {gain}"
+            seen["a thickness"] += 1
+
+
+def check_engine(sheet, max_seconds=None):
+    started = time.monotonic()
     result = run(sheet_text(sheet))
+    assert max_seconds is None or time.monotonic() - started <= max_seconds
     assert result.stdout, result
     score = carry_out(sheet, result.stdout)
     assert score == best_score(sheet), sheet_text(sheet)
@@ -257,6 +321,7 @@ def check_engine(sheet):
     # This solves the sheet again for each reading, which is too slow for the largest.
     if len(sheet.valves) <= 16:
         measure_again(sheet, result.stdout, score)
+    pull_and_read(sheet, result.stdout, score)
     return result.returncode
 
 
@@ -269,7 +334,12 @@ for seed in range(120):
     check_engine(hard_sheet(seed, valve_count=[2, 4, 8, 16][seed % 4], spare_count=seed % 7))
 check_engine(hard_sheet(seed=0, valve_count=64, spare_count=20))
 check_engine(hard_sheet(seed=1, valve_count=200, spare_count=5))
-assert len(seen) == 4 and min(seen.values()) >= 10, seen
+
+for seed in range(60):
+    check_engine(half_read(hard_sheet(seed, [4, 8, 16][seed % 3], spare_count=seed % 7)))
+check_engine(half_read(easy_sheet(seed=0, valve_count=32, spare_count=100)), max_seconds=2)
+check_engine(crowded_sheet(), max_seconds=2)
+assert len(seen) == 6 and min(seen.values()) >= 10, seen
 
 too_many = run("clearance c 1-2mm\n" + "".join(f"valve {n} c shim 1mm\n" for n in range(65_535)))
 assert (too_many.returncode, too_many.stdout) == (2, ""), too_many
