@@ -47,10 +47,29 @@ pub fn Span.part(self, low: Mm, high: Mm) -> Span? {
   if from <= to { Span { low: from, high: to } } else { none }
 }
 
+pub spec fn covers(spans: [Span], length: Mm) -> Bool {
+  any span in spans { span.low <= length <= span.high }
+}
+
+// Whether each range ends before the next begins.
+pub spec fn are_apart(spans: [Span]) -> Bool {
+  every at in 1..spans.size { spans[at - 1].high < spans[at].low }
+}
+
 // The same lengths, shortest first, with any ranges that touch or overlap joined into one.
 pub fn merged(spans: [Span]) -> List<Span> {
+  claim are_apart(result)
+  claim every length: Mm { covers(result, length) == covers(spans, length) }
+
+  sorted = spans.sorted_by(span => span.low)
   var runs = List<Span>()
-  for span in spans.sorted_by(span => span.low) {
+  for at, span in sorted {
+    invariant are_apart(runs)
+    invariant every length: Mm { covers(runs, length) == covers(sorted[..at], length) }
+    invariant if runs.last() is some(last) {
+      every later in sorted[at..] { last.low <= later.low }
+    }
+
     if runs.last() is some(last) and span.low <= last.high {
       runs[runs.size - 1] = Span { low: last.low, high: max(last.high, span.high) }
     } else {

@@ -1,5 +1,7 @@
 // The shims that can be bought.
-import ./lengths { Length, Mm, Span, Unit }
+part proofs/steps
+
+import ./lengths { Length, Mm, Span, Unit, covers }
 
 // Shims that are sold in even steps, from `thinnest` up to at most `thickest`. Each is within
 // `error` of the size that's marked on it.
@@ -90,9 +92,24 @@ pub fn best_within(shop: [Sizes], needed: Span) -> NewShim? {
     .min_by(shim => (off_center(shim.size, needed), shim.size))
 }
 
+// Whether a shim is sure to be thicker than `own` by one of `changes`.
+pub spec fn replaces(shim: Span, own: Mm, changes: Span) -> Bool {
+  own + changes.low <= shim.low and shim.high <= own + changes.high
+}
+
+pub spec fn Sizes.can_replace(self, own: Mm, changes: Span) -> Bool {
+  any shim: NewShim { @has(shim) and replaces(shim.thickness(), own, changes) }
+}
+
 // The thicknesses within `range` that have a replacement on this line: a shim that's sure to be
 // thicker by one of `changes`.
 pub fn Sizes.replaceable(self, range: Span, changes: Span) -> List<Span> {
+  claim every own: Mm {
+    covers(result, own) == (range.low <= own <= range.high and @can_replace(own, changes))
+  }
+
+  proof sizes_are_steps(self, changes)
+
   // A size replaces the thicknesses from `size + below` to `size + above`.
   (below, above) = (@error - changes.high, -@error - changes.low)
   if below > above { return [] }
@@ -100,6 +117,16 @@ pub fn Sizes.replaceable(self, range: Span, changes: Span) -> List<Span> {
   // If each size takes over from the one before, there's no need to visit them, however many.
   last = (@thickest - @thinnest).units / @step.units
   if @step <= above - below {
+    prove every own: Mm {
+      if @thinnest + below <= own <= @thinnest + @step * last + above {
+        @step_replaces(
+          min((own.units - below.units - @thinnest.units) / @step.units, last),
+          own,
+          changes,
+        )
+      }
+    }
+
     run = range.part(@thinnest + below, @thinnest + @step * last + above) else return []
     return [run]
   }
@@ -108,7 +135,17 @@ pub fn Sizes.replaceable(self, range: Span, changes: Span) -> List<Span> {
   to = min((range.high - below - @thinnest).units.floor_div(@step.units), last)
   var parts = List<Span>()
   for count in from..to + 1 {
+    invariant every own: Mm {
+      covers(parts, own)
+        == (range.low <= own <= range.high
+          and any done: Int { done < count and @step_replaces(done, own, changes) })
+    }
+
     size = @thinnest + @step * count
+    prove every own: Mm {
+      @step_replaces(count, own, changes) == (size + below <= own <= size + above)
+    }
+
     if range.part(size + below, size + above) is some(part) { parts.push(part) }
   }
 
