@@ -36,7 +36,7 @@ spec fn is_closer(job: Job, at: Size, reading: Span) -> Bool {
     and gap.low <= reading.low < reading.high <= gap.high
 }
 
-spec fn is_like(a: Choice, b: Choice) -> Bool { a == b or (a is :buy(_) and b is :buy(_)) }
+pub spec fn is_like(a: Choice, b: Choice) -> Bool { a == b or (a is :buy(_) and b is :buy(_)) }
 
 // Whether the valve has a choice like this already, or a hope like it that's at least as wide.
 spec fn is_foreseen(job: Job, at: Size, hopes: [Hope], reading: Span, choice: Choice) -> Bool {
@@ -97,7 +97,7 @@ proof fn reading_changes_one_valve(job: Job, at: Size, range: Span, later: Job) 
   }
 }
 
-proof fn like_choice_stands_in(choices: List<Choice>, at: Size, like: Choice) {
+pub proof fn like_choice_stands_in(choices: List<Choice>, at: Size, like: Choice) {
   require at < choices.size, is_like(like, choices[at]), uses_shims_once(choices)
   claim uses_shims_once(choices.with_item_at(at, like))
   claim score(choices.with_item_at(at, like)) == score(choices)
