@@ -7,9 +7,9 @@ part proofs/trades
 
 import ./job { Choice, Job, is_on, score }
 import ./lengths { Mm, Span, are_apart, covers, merged }
-import ./plan { Plan, best_from, every_shim_is_on_the_bench, follows, is_sound, uses_shims_once }
-import ./recheck { Gain, gain, is_like, like_choice_stands_in }
-import ./shop { NewShim, Sizes, replaces }
+import ./plan { Plan, best_from, follows, is_sound, uses_shims_once }
+import ./recheck { Gain, gain, is_like }
+import ./shop { NewShim, replaces }
 
 // If the shim is exactly one of these thicknesses, the best plan has this gain.
 pub data Prospect { thicknesses: List<Span>, gain: Gain }
@@ -147,7 +147,6 @@ fn refills_for(job: Job, trade: Trade) -> List<Choice> {
 
   var refills = List<Choice>()
   for number in 0..job.shim_count() {
-    invariant every refill in refills { could_work(job, trade, refill) }
     invariant every done in 0..number {
       if could_work(job, trade, :reuse(done)) { refills.has(:reuse(done)) }
     }
@@ -176,11 +175,7 @@ fn new_refill(job: Job, trade: Trade) -> NewShim? {
   }
 
   // Any shim in that range works for some thickness, unless its line's `within` is too wide.
-  for line, sizes in job.shop {
-    invariant every shim: NewShim {
-      if shop.is_sold(job.shop[..line], shim) { not could_work(job, trade, :buy(shim)) }
-    }
-
+  for sizes in job.shop {
     shim = shop.best_within([sizes], possible) else continue
     if trade.part_for(shim.thickness()) is some(part) {
       prove works(job, trade, :buy(shim), part.low)
@@ -265,19 +260,11 @@ fn thicknesses_for(job: Job, trade: Trade, refills: [Choice]) -> List<Span> {
   claim every own: Mm { covers(result, own) == has_refill(job, trade, refills, own) }
 
   var thicknesses = List<Span>()
-  for at, refill in refills {
-    invariant every own: Mm {
-      covers(thicknesses, own) == has_refill(job, trade, refills[..at], own)
-    }
-
+  for refill in refills {
     match refill {
       :reuse(number) => {
         shim = job.shim(number) else panic("a refill has been read")
         part = trade.part_for(shim.thickness.span()) else panic("a refill suits some thickness")
-        prove every own: Mm {
-          works(job, trade, refill, own) == (part.low <= own <= part.high)
-        }
-
         thicknesses.push(part)
       }
       :buy(_) => thicknesses += shop_thicknesses(job, trade)

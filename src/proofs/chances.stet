@@ -97,7 +97,7 @@ proof fn reading_changes_one_valve(job: Job, at: Size, range: Span, later: Job) 
   }
 }
 
-pub proof fn like_choice_stands_in(choices: List<Choice>, at: Size, like: Choice) {
+proof fn like_choice_stands_in(choices: List<Choice>, at: Size, like: Choice) {
   require at < choices.size, is_like(like, choices[at]), uses_shims_once(choices)
   claim uses_shims_once(choices.with_item_at(at, like))
   claim score(choices.with_item_at(at, like)) == score(choices)

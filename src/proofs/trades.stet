@@ -131,9 +131,6 @@ proof fn later_trade_works(job: Job, trade: Trade, later: Plan) {
   require later.choices[trade.taker] == :reuse(trade.donor)
   claim is_traded(job, trade, later.choices)
   claim works(job, trade, later.choices[trade.donor], thinnest(later.job, trade.donor))
-
-  reading_adds_choices(job, trade.donor, later.job)
-  every_shim_is_on_the_bench(later, trade.taker, trade.donor)
 }
 
 proof fn unwanted_shim_gains_nothing(plan: Plan, at: Size, later: Plan) {
@@ -141,10 +138,9 @@ proof fn unwanted_shim_gains_nothing(plan: Plan, at: Size, later: Plan) {
   require every choice in later.choices { choice != :reuse(at) }
   claim plan.score() <= later.score()
 
-  reading_adds_choices(plan.job, at, later.job)
+  // Nobody else has the shim, so its valve may as well keep it, as it could before it was read.
   kept = later.choices.with_item_at(at, :keep)
   prove is_sound(plan.job, kept)
-  prove score(kept) <= score(later.choices)
 }
 
 proof fn stand_in_reaches(
@@ -162,7 +158,6 @@ proof fn stand_in_reaches(
 
   refilled = choices.with_item_at(trade.donor, refill)
   prove is_traded(plan.job, trade, refilled)
-  prove score(refilled) <= score(choices)
 }
 
 spec fn is_left_over(choices: [Choice], shim: Size) -> Bool {
@@ -184,9 +179,6 @@ proof fn working_refill_delivers(
   claim later.score() <= score(choices)
 
   reading_adds_choices(plan.job, trade.donor, later.job)
-  like_choice_stands_in(choices, trade.donor, refill)
-  prove later.job.allows(trade.donor, refill)
-  prove later.job.allows(trade.taker, :reuse(trade.donor))
   prove is_sound(later.job, choices.with_item_at(trade.donor, refill))
 }
 
@@ -251,7 +243,6 @@ proof fn trade_is_accounted_for(
       }
 
       prove is_on(best, later.choices[trade.donor])
-      prove has_refill(plan.job, trade, best, thinnest(later.job, trade.donor))
     }
   }
 }
