@@ -82,11 +82,23 @@ pub fn Job.choices(self, at: Size) -> List<Choice> {
   var choices: List<Choice> = [if valve.is_in_tolerance() { :keep } else { :unsolved }]
   needed = valve.needs() else return choices
   for number in 0..@shim_count() {
+    // The shims that are passed over are unread or unsafe.
+    invariant every done in 0..number {
+      if @allows(at, :reuse(done)) { choices.has(:reuse(done)) }
+    }
+
+    invariant every choice in choices { @allows(at, choice) and choice is not :buy(_) }
+
     shim = @shim(number) else continue
     if number != at and needed.contains(shim.thickness.span()) { choices.push(:reuse(number)) }
   }
 
-  if shop.best_within(@shop, needed) is some(shim) { choices.push(:buy(shim)) }
+  if shop.best_within(@shop, needed) is some(shim) {
+    // The middle of the needed range is what leaves the gap in the middle of its clearance.
+    prove @is_best_buy(at, shim)
+    choices.push(:buy(shim))
+  }
+
   choices
 }
 
