@@ -108,11 +108,11 @@ proof fn later_plan_is_reached(
   job: Job,
   at: Size,
   hopes: [Hope],
-  count: Size,
+  count: Int,
   reading: Span,
   later: Plan,
 ) {
-  require are_all_hopes(job, at, hopes), count <= hopes.size
+  require are_all_hopes(job, at, hopes), 0 <= count <= hopes.size
   require is_closer(job, at, reading), is_remeasured(job, at, reading, later.job)
   require later.job.valves[at].gap() is :between(gap) and gap.span() == reading
   require every hope in hopes[count..] { width(hope.gap) < width(reading) }
