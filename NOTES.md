@@ -1,7 +1,10 @@
 # Notes
 
 ## Open questions
-None.
+- **Is a list of thicknesses ever too long?** None is taken to be, since the ticket asks for them
+  all. If a good valve has no room to spare beyond a shop's `within`, each size on sale suits a
+  single thickness. With `step 0.001mm` that can be dozens on one line, and with a step that no shop
+  has, such as 0.000000001mm, it can be millions, with the time and memory to match.
 
 ## Rules that must always hold
 1. No physical shim is put in two valves.
@@ -27,8 +30,8 @@ None.
   limits of its clearance.
 - If no gauge went in, the gap isn't taken to start at 0, since the shim may be holding the valve
   open. Write `go 0mm` if you know that it isn't.
-- A valve with no `go`, no `no-go`, or a `go` that's sure to be at least as thick as a `no-go` is left
-  unsolved and listed to measure again. The rest of the engine is still planned.
+- A valve with no `go`, no `no-go`, or a `go` that's sure to be at least as thick as a `no-go` is
+  left unsolved and listed to measure again. The rest of the engine is still planned.
 - Inexact gauges that overlap are a snug fit, so `go 0.13+-0.005mm no-go 0.13+-0.005mm` is a gap of
   0.125-0.135mm.
 - The range that an unsolved valve needs has to hold all of a shim's own range, or its `within`. So
@@ -45,21 +48,23 @@ None.
   may not add up. A gain is only the first of these that changes: valves solved, purchases, swaps. So
   solving a valve may take a purchase, and saving a purchase may take more swaps. Of the readings
   that gain the most, the widest is named.
-- A gap is printed in the unit of the thickest gauge that went in. Inches that don't come out even are
-  rounded to 0.0001in: outward for a gap, and inward for a range to aim for, which is printed in
+- A gap is printed in the unit of the thickest gauge that went in. Inches that don't come out even
+  are rounded to 0.0001in: outward for a gap, and inward for a range to aim for, which is printed in
   millimeters if that leaves nothing. The plan itself uses no rounded number.
 - A length is refused, and never rounded, if it's over 1000mm or needs more than nine decimal places
   in millimeters. So is a sheet with no valves, or more than 65,534. The time grows with about
-  the cube of their number, which is accepted, since no real engine is near that.
+  the cube of their number, or the fourth power if many shims are unread. That's accepted, since no
+  real engine is near that.
 - Names are single words, and can't contain `#`, which starts a comment.
 - A line, and its comment, ends at any of Unicode's line breaks, such as a lone CR.
 
 ### Unread shims
 - `?` is only accepted as a valve's shim. Such a valve is left alone if its gap is in tolerance, and
   is otherwise unsolved.
-- If an unread valve's gap is a wider range than its clearance, its line to measure again always asks
-  for gauges within the clearance's width of each other, and it isn't listed to pull.
-- "Pull and read" is the last section of any sheet with an unread shim. In the sheet's order, it lists:
+- If an unread valve's gap is a wider range than its clearance, its line to measure again always
+  asks for gauges within the clearance's width of each other, and it isn't listed to pull.
+- "Pull and read" is the last section of any sheet with an unread shim. In the sheet's order, it
+  lists:
   - A valve that's out of tolerance, with a gap range no wider than its clearance. It's given every
     change of thickness that puts the whole gap in tolerance.
   - A valve that's in tolerance, if some exact thickness of its shim would solve more valves or save
@@ -67,8 +72,8 @@ None.
     saving only swaps doesn't count. It's given the greatest gain and all the thicknesses that have
     it, thinnest first. Ranges that touch or overlap are one.
 - If that section lists a valve, the shopping list ends by saying that it isn't final.
-- Those widths, changes and thicknesses are in the unit of the valve's clearance, and are rounded like
-  a range to aim for.
+- Those widths, changes and thicknesses are in the unit of the valve's clearance, and are rounded
+  like a range to aim for.
 - Only thicknesses that a sheet could have are counted: over 0, and up to 1000mm. A range that has no
   other lower end is printed from 0.
 - A sheet of 32 valves, half of them unread, with 100 spares takes at most two seconds.

@@ -2,6 +2,7 @@
 
 Works out how to reuse an engine's valve shims and your spares, so that every gap is in tolerance
 with the fewest purchases. It prints a swap list, a shopping list and any gaps worth measuring again.
+If you haven't read every shim, it tells you which ones to pull.
 
 ## Running it
 
@@ -31,6 +32,60 @@ Take out all the shims on the swap list before you put any in. With no file, the
 standard input. The exit code is 0 if the plan puts every gap in tolerance, 1 if some valve is left
 unsolved, 2 for bad input and 3 if the output was lost.
 
+## Two passes, to pull fewer shims
+
+**First,** measure the gaps with the camshafts in, and write `shim ?` for each shim that you haven't
+read. That may be all of them. This is examples/first-pass.txt:
+
+    clearance intake 0.11-0.20mm
+    valve 1a intake shim 2.75mm go 0.05mm no-go 0.08mm
+    valve 1b intake shim ?      go 0.15mm no-go 0.18mm
+    valve 2a intake shim ?      go 0.11mm no-go 0.13mm
+    valve 2b intake shim ?      go 0.23mm no-go 0.25mm
+    spares 2.70mm
+    shop 1.20-3.50mm step 0.05mm
+
+The plan leaves unread shims where they are, and ends with the ones that are worth pulling:
+
+    Swap list: 1 of 4 valves
+      Valve  Gap now      Take out  Put in  From  Gap after
+      1a     0.05-0.08mm  2.75mm    2.65mm  shop  0.15-0.18mm
+      Leave alone: 1b, 2a
+
+    Shopping list: 1 shim
+      1 x 2.65mm for 1a
+      Not final: read the shims listed below first.
+
+    NOT SOLVED: 1 valve, left with the same shim
+      2b: its gap is 0.23-0.25mm, and its shim hasn't been read
+
+    Measure again, before you swap or buy:
+      1a: a reading within 0.06-0.08mm would save 1 purchase
+
+    Pull and read, once the gaps are measured:
+      1b: a shim of 2.66-2.69mm would save 1 purchase
+      2b: it needs a shim that's 0.05-0.12mm thicker
+
+Take any new readings of the gaps now, since you can't once the shims are out.
+
+**Then** pull the shims that are listed, write each thickness in place of its `?`, and run it again.
+In examples/second-pass.txt, 1b turned out to be 2.60mm and 2b 2.68mm, and 2a is never pulled:
+
+    Swap list: 2 of 4 valves
+      Valve  Gap now      Take out  Put in  From      Gap after
+      1a     0.05-0.08mm  2.75mm    2.68mm  valve 2b  0.12-0.15mm
+      2b     0.23-0.25mm  2.68mm    2.75mm  valve 1a  0.16-0.18mm
+      Leave alone: 1b, 2a
+
+    Shopping list: nothing to buy
+
+    Measure again: nothing
+
+    Pull and read: nothing
+
+A good valve's line supposes that only its shim is read, and is for an exact thickness. What you read
+can make another shim worth pulling, so go on while the shopping list says "Not final".
+
 ## The sheet
 
     clearance intake 0.11-0.20mm    # a name, and the permitted range
@@ -41,7 +96,8 @@ unsolved, 2 for bad input and 3 if the output was lost.
 - Every length ends in `mm` or `in`, and you can mix them. A shim or a gauge may be a range, as in
   `2.74-2.76mm`, `2.75+-0.01mm` or `2.75±0.01mm`. A single number is taken as exact.
 - `valve` gives a name, a clearance from an earlier line and the shim that's in it now. The gauges
-  after `go` went into the gap, and those after `no-go` didn't.
+  after `go` went into the gap, and those after `no-go` didn't. The shim may be `?` if you haven't
+  read it, but no other length may.
 - `spares` lists loose shims, and `x2` after one means that you have two of it.
 - `shop` gives the sizes that you can buy, and `within`, which is optional, how far a new shim may be
   from its size. The sizes themselves can't have `+-`. You can have several shop lines. With none,
@@ -55,6 +111,9 @@ the measurements as they were read, in millimeters.
 **Proved**
 - The plan only gives a valve a shim, or leaves it alone as good, if its gap will be in tolerance for
   every width that agrees with its gauges and every thickness in the shims' ranges.
+- The plan never moves an unread shim, so that holds whatever such a shim turns out to be.
+- The changes of thickness that are worked out for an unread valve are exactly those that put its
+  whole gap in tolerance.
 - The range that's worked out for "Gap after" leaves out no gap that the swap could give.
 - Only sizes that the shop sells are bought. Of those that are safe, it's the one that leaves the gap
   nearest the middle of its clearance, and the thinner of two that tie.
@@ -62,27 +121,37 @@ the measurements as they were read, in millimeters.
   a count such as `x99`, and the rest couldn't have made a better plan.
 
 **Checked on every run,** by a check that's proved to be enough. The printed plan has to pass it, and
-so does each plan behind the list to measure again. If one failed, the program would stop without
-printing anything.
+so does each plan behind the lists to measure again and to pull. If one failed, the program would
+stop without printing anything.
 - No shim is put in two valves, or taken from a valve that isn't getting another.
 - No safe plan leaves fewer valves unsolved. None that solves as many needs fewer purchases, and none
-  that also buys as few disturbs fewer valves. So an engine that's in tolerance is left alone.
+  that also buys as few disturbs fewer valves. So an engine that's in tolerance is left alone. A plan
+  that moves an unread shim doesn't count as safe.
 - If one gap is measured again, any reading within the range that's named gives exactly the gain
   that's named. No other reading inside the old gap gains more, and no wider one gains as much. If a
   gap has a range and isn't listed, no reading inside it gains anything. Nothing is promised for a
   reading that falls outside the old gap, or for two new readings together.
+- If one good valve's unread shim is read, an exact thickness gives the gain that's named if it's in
+  the ranges that are named, and gives less if it isn't. If the valve isn't listed, no reading of its
+  shim, exact or not, solves a valve or saves a purchase. Nothing is promised for two shims together,
+  and a reading with doubt, such as 2.68+-0.005mm, may gain less than was named.
 
 **Only tested**
 - Reading the sheet, and converting between inches and millimeters.
 - Printing. The proofs stop at the plan's numbers, so they don't cover rounding to inches, counting
   and wording a gain, naming a shim's `within`, saying that the shop's sizes were assumed, listing
-  the valves whose gauges give no range, or the exit code.
+  the valves whose gauges give no range or too wide a one, choosing each unread valve's line, saying
+  "thinner", "thicker" or "Not final", or the exit code.
+- That the thicknesses which are named stop at 0 and 1000mm.
 - That the search always finds a plan that passes the check.
 
-Those are tested on drawn sheets with mixed units, counted spares, several shop lines and unsolved
-valves. For small engines, the plan and the list to measure again are compared with a model that
-tries every plan and every closer reading (src/model.tests). For up to 256 valves, test/large.py
-carries out the printed lists and compares their counts with the best that another algorithm finds.
-For up to 16, it also takes each reading that's asked for.
+Those are tested on drawn sheets with mixed units, counted spares, several shop lines, unsolved
+valves and unread shims. For small engines, the plan, the list to measure again and the good valves'
+thicknesses are compared with a model that tries every plan, every closer reading and every thickness
+(src/model.tests). For up to 256 valves, test/large.py carries out the printed lists and compares
+their counts with the best that another algorithm finds. For up to 16, it also takes each reading
+that's asked for, and for up to 32 it tries both ends of each change and thickness that's named.
 
 An engine with 64 valves and 500 spares takes under a second. One with 1,000 valves takes a minute.
+With half the shims unread, 32 valves and 100 spares take under half a second, and 320 valves take
+up to a minute.

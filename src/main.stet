@@ -12,8 +12,10 @@ import ./sheet
 // The sheet has lines like these:
 //   clearance intake 0.11-0.20mm
 //   valve 1a intake shim 2.75mm go 0.003in no-go 0.004in
+//   valve 1b intake shim ? go 0.13mm no-go 0.15mm
 //   spares 2.70mm 2.65+-0.005mm x2
 //   shop 1.20-3.50mm step 0.05mm
+// Write `shim ?` for a shim that you haven't read. Read those that it lists, and run it again.
 data Options {
   sheet: cli.FileOrDash?,  // the measurements (standard input, if it's left out)
 }
