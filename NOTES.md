@@ -1,10 +1,15 @@
 # Notes
 
 ## Open questions
-- **Is a list of thicknesses ever too long?** None is taken to be, since the ticket asks for them
-  all. If a good valve has no room to spare beyond a shop's `within`, each size on sale suits a
-  single thickness. With `step 0.001mm` that can be dozens on one line, and with a step that no shop
-  has, such as 0.000000001mm, it can be millions, with the time and memory to match.
+- **What if no shim can be found for a valve whose own is scrap?** The ticket says that a scrap shim
+  always comes out, but rules 2, 3 and 5 allow nothing else in its place. So the valve is reported
+  under NOT SOLVED, in the usual words, and the scrap shim stays until there's one to fit.
+- **Should a scrap valve come first, if there aren't enough shims to go round?** It's taken to count
+  as one valve like any other, and only wins a tie. So it goes without if that solves more valves, or
+  saves a purchase or a swap (rules 3 and 4).
+- **Is `shim ? scrap` allowed?** It's taken to be. Rule 8 keeps the shim in until it's read, so the
+  valve is unsolved and is listed to pull, with the change that it needs. If its gap is in tolerance,
+  that may read "0.00-0.02mm thinner or 0.00-0.05mm thicker".
 
 ## Rules that must always hold
 1. No physical shim is put in two valves.
@@ -20,6 +25,8 @@
    promised.
 10. If a good valve's unread shim isn't listed, reading it alone couldn't have solved a valve or
     saved a purchase.
+11. A scrap shim is never put in another valve.
+12. I'm never told to leave alone a valve whose shim is scrap.
 
 ## Other rules
 - With no shop line, the shopping list says that it assumed steps of 0.05mm if anything is bought or
@@ -38,7 +45,9 @@
   2.64-2.67mm "isn't sold" by a shop whose 2.65mm is within 0.02mm.
 - Doubt about a shim's thickness doesn't count while it stays in its own valve.
 - The size to buy is the one that leaves the gap nearest the middle of its clearance, and the thinner
-  of two that tie. Other ties between plans are settled arbitrarily, but the same way each time.
+  of two that tie.
+- Of the plans that tie on valves solved, purchases and swaps, it's one that takes out the most scrap
+  shims. Other ties are settled arbitrarily, but the same way each time.
 - A shim to buy is named by its size. If another shop line has that size with a wider `within`, the
   lists give the `within` that the plan counts on too, as in `2.65mm within 0.005mm`.
 - A gap is worth measuring again if its gauges give no range, or if a closer reading of that one gap
@@ -58,19 +67,29 @@
 - Names are single words, and can't contain `#`, which starts a comment.
 - A line, and its comment, ends at any of Unicode's line breaks, such as a lone CR.
 
+### Scrap shims
+- `scrap` is only accepted once, straight after a valve's shim, or as the name of a valve or a
+  clearance.
+- A valve whose shim is scrap isn't a good valve, even if its gap is in tolerance. It's only solved by
+  another shim, which may be just as thick, and that counts as a swap, and as a purchase if it's bought.
+- "Take out" gives the word after the thickness, as in `2.75mm scrap`.
+- No gain in the lists to measure again and to pull counts on keeping or reusing a scrap shim.
+
 ### Unread shims
-- `?` is only accepted as a valve's shim. Such a valve is left alone if its gap is in tolerance, and
-  is otherwise unsolved.
+- `?` is only accepted as a valve's shim. Such a valve is left alone if its gap is in tolerance and
+  the shim isn't scrap, and is otherwise unsolved.
 - If an unread valve's gap is a wider range than its clearance, its line to measure again always
   asks for gauges within the clearance's width of each other, and it isn't listed to pull.
 - "Pull and read" is the last section of any sheet with an unread shim. In the sheet's order, it
   lists:
-  - A valve that's out of tolerance, with a gap range no wider than its clearance. It's given every
-    change of thickness that puts the whole gap in tolerance.
-  - A valve that's in tolerance, if some exact thickness of its shim would solve more valves or save
-    a purchase, supposing that no other shim is read. Gains are counted as for measuring again, and
-    saving only swaps doesn't count. It's given the greatest gain and all the thicknesses that have
-    it, thinnest first. Ranges that touch or overlap are one.
+  - A valve that's out of tolerance or whose shim is scrap, with a gap range no wider than its
+    clearance. It's given every change of thickness that puts the whole gap in tolerance.
+  - A good valve, if some exact thickness of its shim would solve more valves or save a purchase,
+    supposing that no other shim is read. Gains are counted as for measuring again, and saving only
+    swaps doesn't count. It's given the greatest gain and all the thicknesses that have it, thinnest
+    first. Ranges that touch or overlap are one.
+- A list of thicknesses is never too long. They're all printed, even if a shop's fine steps make that
+  dozens or millions, with the time and memory to match.
 - If that section lists a valve, the shopping list ends by saying that it isn't final.
 - Those widths, changes and thicknesses are in the unit of the valve's clearance, and are rounded
   like a range to aim for.
