@@ -14,19 +14,20 @@ pub data Job { valves: List<Valve>, spares: List<Shim>, shop: List<Sizes> }
 
 pub fn Job.shim_count(self) -> Size { @valves.size + @spares.size }
 
-// It's none if the shim hasn't been read.
+// A shim that could go in another valve. It's none if it hasn't been read, or is scrap.
 pub fn Job.shim(self, number: Size) -> read Shim? {
   require number < @shim_count()
 
   if number >= @valves.size { return @spares[number - @valves.size] }
+  if @valves[number].is_scrap { return none }
   try @valves[number].shim
 }
 
 pub type Choice =
-  | keep         // The gap is in tolerance as it is.
+  | keep         // The valve is good as it is.
   | reuse(Size)  // Fit a spare, or a shim from another valve.
   | buy(NewShim)
-  | unsolved  // The shim stays, though the gap isn't known to be in tolerance.
+  | unsolved  // The shim stays, though it's scrap or the gap isn't known to be in tolerance.
 
 // The number of the shim that a valve ends up with, unless it's a new one.
 pub fn Choice.shim(self, valve: Size) -> Size? {
@@ -44,8 +45,8 @@ pub spec fn is_on(menu: [Choice], choice: Choice) -> Bool {
 
 pub spec fn Job.allows(self, at: Int, choice: Choice) -> Bool {
   0 <= at < @valves.size and match choice {
-    :keep => @valves[at].is_in_tolerance()
-    :unsolved => not @valves[at].is_in_tolerance()
+    :keep => @valves[at].is_good()
+    :unsolved => not @valves[at].is_good()
     :reuse(number) => number != at
       and number < @shim_count()
       and @shim(number) is some(shim)
@@ -79,10 +80,10 @@ pub fn Job.choices(self, at: Size) -> List<Choice> {
   }
 
   valve = @valves[at]
-  var choices: List<Choice> = [if valve.is_in_tolerance() { :keep } else { :unsolved }]
+  var choices: List<Choice> = [if valve.is_good() { :keep } else { :unsolved }]
   needed = valve.needs() else return choices
   for number in 0..@shim_count() {
-    // The shims that are passed over are unread or unsafe.
+    // The shims that are passed over are unread, scrap or unsafe.
     invariant every done in 0..number {
       if @allows(at, :reuse(done)) { choices.has(:reuse(done)) }
     }

@@ -299,3 +299,144 @@ test "one shim may solve a chain of valves" with scenarios {
     expect run_command("", input: sheet_text) == CommandResult { exit_code: 1, stdout }
   })
 }
+
+test "a scrap shim comes out though its gap is good, and the same size may be bought"
+    with scenarios {
+  sheet_text = """
+    clearance intake 0.11-0.20mm
+    valve 1a intake shim 2.75mm scrap go 0.13mm no-go 0.18mm
+    valve 1b intake shim 2.60mm go 0.15mm no-go 0.18mm
+    shop 1.20-3.50mm step 0.05mm
+    """
+
+  stdout = """
+    Swap list: 1 of 2 valves
+      Valve  Gap now      Take out      Put in  From  Gap after
+      1a     0.13-0.18mm  2.75mm scrap  2.75mm  shop  0.13-0.18mm
+      Leave alone: 1b
+
+    Shopping list: 1 shim
+      1 x 2.75mm for 1a
+
+    Measure again: nothing
+
+    """
+
+  with_tool(() => {
+    expect run_command("", input: sheet_text) == CommandResult { stdout }
+  })
+}
+
+test "a scrap shim isn't handed to a valve that it would fit" with scenarios {
+  sheet_text = """
+    clearance intake 0.11-0.20mm
+    valve 1a intake shim 2.75mm go 0.05mm no-go 0.08mm
+    valve 2b intake shim 2.68mm scrap go 0.23mm no-go 0.25mm
+    shop 1.20-3.50mm step 0.05mm
+    """
+
+  stdout = """
+    Swap list: 2 of 2 valves
+      Valve  Gap now      Take out      Put in  From      Gap after
+      1a     0.05-0.08mm  2.75mm        2.65mm  shop      0.15-0.18mm
+      2b     0.23-0.25mm  2.68mm scrap  2.75mm  valve 1a  0.16-0.18mm
+
+    Shopping list: 1 shim
+      1 x 2.65mm for 1a
+
+    Measure again: nothing
+
+    """
+
+  with_tool(() => {
+    expect run_command("", input: sheet_text) == CommandResult { stdout }
+  })
+}
+
+test "a good valve is disturbed to save buying a scrap shim's replacement" with scenarios {
+  sheet_text = """
+    clearance intake 0.11-0.20mm
+    valve 1a intake shim 2.75mm scrap go 0.13mm no-go 0.15mm
+    valve 1b intake shim 2.72mm go 0.11mm no-go 0.13mm
+    valve 2a intake shim 2.50mm go 0.13mm no-go 0.15mm
+    spares 2.66mm
+    shop 1.20-3.50mm step 0.05mm
+    """
+
+  stdout = """
+    Swap list: 2 of 3 valves
+      Valve  Gap now      Take out      Put in  From      Gap after
+      1a     0.13-0.15mm  2.75mm scrap  2.72mm  valve 1b  0.16-0.18mm
+      1b     0.11-0.13mm  2.72mm        2.66mm  spares    0.17-0.19mm
+      Leave alone: 2a
+
+    Shopping list: nothing to buy
+
+    Measure again: nothing
+
+    """
+
+  with_tool(() => {
+    expect run_command("", input: sheet_text) == CommandResult { stdout }
+  })
+}
+
+test "spares of the same thickness replace scrap shims" with scenarios {
+  sheet_text = """
+    clearance exhaust 0.008-0.012in
+    valve 1x exhaust shim 0.108+-0.0002in scrap go 0.009in no-go 0.010in
+    valve 2x exhaust shim 0.108+-0.0002in scrap go 0.010in no-go 0.011in
+    spares 0.108in x2
+    """
+
+  stdout = """
+    Swap list: 2 of 2 valves
+      Valve  Gap now        Take out               Put in   From    Gap after
+      1x     0.009-0.010in  0.108+-0.0002in scrap  0.108in  spares  0.0088-0.0102in
+      2x     0.010-0.011in  0.108+-0.0002in scrap  0.108in  spares  0.0098-0.0112in
+
+    Shopping list: nothing to buy
+
+    Measure again: nothing
+
+    """
+
+  with_tool(() => {
+    expect run_command("", input: sheet_text) == CommandResult { stdout }
+  })
+}
+
+test "scrap is bad input among the gauges or the spares" with scenarios {
+  start = "clearance intake 0.11-0.20mm\n"
+  in_gauges = "valve 1a intake shim 2.75mm go 0.13mm no-go 0.15mm scrap\n"
+  in_spares = "valve scrap intake shim 2.75mm scrap go 0.13mm no-go 0.15mm\nspares 2.70mm scrap\n"
+  message = "'scrap' isn't a length such as 2.75mm, 0.004in, 0.11-0.20mm or 2.75+-0.005mm"
+  with_tool(() => {
+    expect run_command("", input: start + in_gauges) == refused("line 2: {message}")
+    expect run_command("", input: start + in_spares) == refused("line 3: {message}")
+  })
+}
+
+test "a scrap shim with no replacement is reported, and never left alone" with scenarios {
+  sheet_text = """
+    clearance intake 0.11-0.20mm
+    valve 1a intake shim 2.75mm scrap go 0.13mm no-go 0.18mm
+    shop 1.20-2.50mm step 0.05mm
+    """
+
+  stdout = """
+    Swap list: nothing to swap
+
+    Shopping list: nothing to buy
+
+    NOT SOLVED: 1 valve, left with the same shim
+      1a: its gap is 0.13-0.18mm, and it needs a shim of 2.73-2.77mm, which isn't sold or free
+
+    Measure again: nothing
+
+    """
+
+  with_tool(() => {
+    expect run_command("", input: sheet_text) == CommandResult { exit_code: 1, stdout }
+  })
+}

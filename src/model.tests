@@ -14,7 +14,15 @@ const grain = 100
 
 // `unit` is only how the sheet writes it.
 pub data Range { low: Int, high: Int, unit: Unit = :mm }
-pub data ModelValve { clearance: Range, shim: Range?, go: Range, no_go: Range }
+
+pub data ModelValve {
+  clearance: Range,
+  shim: Range?,
+  is_scrap: Bool = false,
+  go: Range,
+  no_go: Range,
+}
+
 pub data Spare { shim: Range, count: Int = 1 }
 pub data ShopLine { sizes: Range, step: Int, error: Range = Range { low: 0, high: 0 } }
 pub data Garage { valves: List<ModelValve>, spares: List<Spare>, shop: List<ShopLine> }
@@ -98,6 +106,19 @@ pub fn partly_read_garage(seed: u64, valve_count: Size) -> Garage {
   garage
 }
 
+// Any kind of garage, with about a third of its shims scrap.
+pub fn worn_garage(seed: u64, valve_count: Size) -> Garage {
+  var rng = random.new(seed +% 2)
+  var garage = match rng.below(4) {
+    0 => random_garage(seed, valve_count)
+    1 => mixed_garage(seed, valve_count)
+    else => partly_read_garage(seed, valve_count)
+  }
+
+  for edit valve in garage.valves { valve.is_scrap = rng.below(3) == 0 }
+  garage
+}
+
 // A third of the time, this rounds both ends down to half a thou.
 fn in_either_unit(edit rng: random.Rng, range: Range) -> Range {
   if rng.below(3) > 0 { return range }
@@ -130,7 +151,7 @@ fn ModelValve.reading(self, low: Int, high: Int) -> ModelValve {
 fn ModelValve.permits(self, gap: Int) -> Bool { @clearance.low <= gap <= @clearance.high }
 
 pub fn ModelValve.is_good(self) -> Bool {
-  @go.low < @no_go.high and @permits(@go.low) and @permits(@no_go.high)
+  not @is_scrap and @go.low < @no_go.high and @permits(@go.low) and @permits(@no_go.high)
 }
 
 // An unread shim stays where it is.
@@ -147,9 +168,9 @@ fn ModelValve.is_good_with(self, shim: Range?) -> Bool {
   @go.low < @no_go.high
 }
 
-// Every physical shim, beginning with those in the valves.
+// Every physical shim, beginning with those in the valves. One that's scrap is no use to another.
 fn Garage.shims(self) -> List<Range?> {
-  var shims = @valves.map(valve => valve.shim)
+  var shims = @valves.map(valve => if valve.is_scrap { none } else { valve.shim })
   for spare in @spares { shims.grow_by(spare.count, spare.shim) }
   shims
 }
@@ -300,6 +321,7 @@ pub fn Garage.job(self) -> Job {
   for at, valve in @valves {
     text.add("clearance c{at} {valve.clearance.text()}\n")
     text.add("valve v{at} c{at} shim {valve.shim?.text() else "?"} ")
+    if valve.is_scrap { text.add("scrap ") }
     text.add("go {valve.go.text()} no-go {valve.no_go.text()}\n")
   }
 

@@ -90,15 +90,16 @@ pub proof fn every_gap_ends_in_tolerance(plan: Plan, at: Size, gap: Mm, removed:
 spec fn is_workable(job: Job, choices: [Choice], at: Size) -> Bool {
   valves = job.valves
   at < choices.size == valves.size and match choices[at] {
-    :keep => valves[at].is_in_tolerance()
-    :unsolved => not valves[at].is_in_tolerance()
+    :keep => valves[at].is_in_tolerance() and not valves[at].is_scrap
+    :unsolved => not valves[at].is_in_tolerance() or valves[at].is_scrap
     :reuse(number) => (if number < valves.size {
       valves[number].shim
     } else {
       job.spares.get(number - valves.size)
     }) is some(shim)
       and number != at
-      and (number >= valves.size or choices[number] is :reuse(_) | :buy(_))
+      and (number >= valves.size
+        or (not valves[number].is_scrap and choices[number] is :reuse(_) | :buy(_)))
       and (every other, choice in choices { other == at or choice != :reuse(number) })
       and valves[at].accepts(Span { low: shim.thickness.low, high: shim.thickness.high })
     :buy(shim) => shop.is_sold(job.shop, shim)
@@ -126,7 +127,7 @@ pub fn Plan.new(job: Job) -> Plan {
   }
 
   // An engine that needs nothing is left alone.
-  claim if job.valves.all(valve => valve.is_in_tolerance()) {
+  claim if job.valves.all(valve => valve.is_good()) {
     every choice in result.choices { choice is :keep }
   }
 

@@ -1,5 +1,5 @@
 import ./model
-import ./samples { job_of, measured, unread }
+import ./samples { job_of, measured, scrapped, unread }
 import ./shop { NewShim }
 
 test "a tight valve and a loose one trade shims" {
@@ -27,6 +27,17 @@ test "an unsolved valve keeps its shim, even if another valve could use it" {
 test "an unread shim stays where it is, and the other valves are planned as usual" {
   valves = [measured(2.75, 0.05, 0.08), unread(0.15, 0.18), unread(0.05, 0.08)]
   expect Plan(job_of(valves, [2.5])).choices == [:buy(NewShim { size: 2.65 }), :keep, :unsolved]
+}
+
+test "a scrap shim that can't be replaced stays, and its valve is unsolved" {
+  valve = scrapped(each(measured(3.5, 0.13, 0.15), measured(2.7, 0.15, 0.13), unread(0.13, 0.15)))
+  expect Plan(job_of([valve], [2.7])).choices == [:unsolved]
+}
+
+test "two scrap valves don't trade shims" {
+  valve = scrapped(measured(2.7, 0.14, 0.16))
+  buy = Choice.buy(NewShim { size: 2.7 })
+  expect Plan(job_of([valve, valve])).choices == [buy, buy]
 }
 
 test "a spare goes to the valve that the shop can't serve" {
@@ -65,6 +76,14 @@ test "the model agrees for inches, counted spares and several shop lines too" {
 test "the model agrees when some shims are unread" {
   for seed in 0..1000 {
     garage = model.partly_read_garage(u64(seed), 1 + seed % 6)
+    Score { unsolved, purchases, disturbed } = Plan(garage.job()).score()
+    expect (unsolved, purchases, disturbed) == garage.best_score()
+  }
+}
+
+test "the model agrees when some shims are scrap" {
+  for seed in 0..1000 {
+    garage = model.worn_garage(u64(seed), 1 + seed % 6)
     Score { unsolved, purchases, disturbed } = Plan(garage.job()).score()
     expect (unsolved, purchases, disturbed) == garage.best_score()
   }

@@ -28,7 +28,7 @@ fn swap_list(plan: Plan) -> Text {
       :keep => kept.push(valve.name)
       :unsolved => {}
       :reuse(number) => {
-        shim = plan.job.shim(number) else panic("only a shim that's been read is fitted")
+        shim = plan.job.shim(number) else panic("no unread or scrap shim is fitted")
         rows.push(swap_row(valve, shim.label, source(plan.job, number), shim.thickness.span()))
       }
       :buy(shim) =>
@@ -50,7 +50,8 @@ fn swap_list(plan: Plan) -> Text {
 fn swap_row(valve: Valve, label: Str, from: Str, thickness: Span) -> List<Text> {
   after = valve.gap_with(thickness) else panic("a valve that accepts a shim has a known gap")
   own = valve.shim else panic("only a shim that's been read is taken out")
-  [valve.name, gap_now(valve), own.label, label, from, gap_text(valve, after)]
+  removed = if valve.is_scrap { "{own.label} scrap" } else { own.label }
+  [valve.name, gap_now(valve), removed, label, from, gap_text(valve, after)]
 }
 
 fn shopping_list(plan: Plan, is_final: Bool) -> Text {

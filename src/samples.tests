@@ -18,6 +18,8 @@ pub fn measured(shim: Length, go: Length, no_go: Length) -> Valve {
 
 pub fn unread(go: Length, no_go: Length) -> Valve { Valve { ..measured(0, go, no_go), shim: none } }
 
+pub fn scrapped(valve: Valve) -> Valve { Valve { ..valve, is_scrap: true } }
+
 // Sizes from 2.00 to 3.00 mm are on sale, in steps of 0.05.
 pub fn job_of(take valves: List<Valve>, spares: [Length] = []) -> Job {
   Job {

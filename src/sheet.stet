@@ -80,9 +80,10 @@ fn Sheet.add_valve(edit self, words: [Str]) {
     else fail Mistake { message: "there's no clearance '{kind}' above this line" }
 
   shim: Shim? = if thickness == "?" { none } else { read_shim(thickness) }
-  var valve = Valve { name, clearance, shim, go: [], no_go: [] }
+  is_scrap = words.get(4) == "scrap"
+  var valve = Valve { name, clearance, shim, is_scrap, go: [], no_go: [] }
   var went_in: Bool? = none
-  for word in words[4..] {
+  for word in words[if is_scrap { 5 } else { 4 }..] {
     match word {
       "go" => went_in = true
       "no-go" => went_in = false

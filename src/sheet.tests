@@ -52,6 +52,33 @@ test "no other length may be unread" {
   }
 }
 
+test "a valve's shim may be scrap, whether or not it's been read" {
+  (shim, gauges) = (each("2mm", "?"), each("", "go 0.1mm no-go 0.2mm"))
+  sound = read("{start}valve b in shim {shim} {gauges}").valves[1]
+  expect not sound.is_scrap
+  expect read("{start}valve b in shim {shim} scrap {gauges}").valves[1]
+    == Valve { ..sound, is_scrap: true }
+}
+
+test "nothing else may be scrap" {
+  line = each(
+    "valve b in shim scrap",
+    "valve b in shim scrap 2mm",
+    "valve b in shim 2mm scrap scrap",
+    "valve b in shim 2mm go scrap 0.1mm",
+    "valve b in shim 2mm go 0.1mm scrap no-go 0.2mm",
+    "spares scrap",
+    "spares 2mm x2 scrap",
+  )
+
+  expect read(start + line) fails Mistake { line: 3, .. }
+}
+
+test "scrap is still a name for a valve or a clearance" {
+  valve = read("clearance scrap 0.1-0.2mm\nvalve scrap scrap shim 2mm").valves[0]
+  expect valve.name == "scrap" and not valve.is_scrap
+}
+
 test "a sheet from Windows is read" {
   expect read("\u{feff}{start.replace("\n", "\r\n")}") == read(start)
 }

@@ -11,6 +11,7 @@ pub data Valve {
   name: Text = "",
   clearance: Measurement,
   shim: Shim?,               // none if it hasn't been read
+  is_scrap: Bool = false,    // whether that shim is finished
   go: List<Measurement>,     // the gauges that went into the gap
   no_go: List<Measurement>,  // and those that didn't
 }
@@ -51,8 +52,8 @@ pub fn Valve.gap(self) -> Gap {
   :between(Measurement { low: thickest.low, high: thinnest.high, unit: thickest.unit })
 }
 
-// Whether the valve can be left alone. Doubt about its shim's thickness doesn't matter then, since
-// the gap was measured with that very shim.
+// Doubt about the shim's thickness doesn't matter here, since the gap was measured with that very
+// shim.
 pub fn Valve.is_in_tolerance(self) -> Bool {
   claim result
     == (@gap() is :between(_) and every width: Mm {
@@ -63,6 +64,9 @@ pub fn Valve.is_in_tolerance(self) -> Bool {
   prove @could_have(gap.low) and @could_have(gap.high)
   @clearance.span().contains(gap.span())
 }
+
+// Whether the valve can be left alone.
+pub fn Valve.is_good(self) -> Bool { @is_in_tolerance() and not @is_scrap }
 
 // How much thicker than its own shim another may be, which is negative for a thinner one. It's none
 // if the gap has no range, or a wider one than the clearance.

@@ -101,11 +101,11 @@ proof fn good_engine_is_left_alone(job: Job, choices: [Choice]) {
     if is_sound(job, other) { score(choices) <= score(other) }
   }
 
-  claim if job.valves.all(valve => valve.is_in_tolerance()) {
+  claim if job.valves.all(valve => valve.is_good()) {
     every choice in choices { choice is :keep }
   }
 
-  if job.valves.all(valve => valve.is_in_tolerance()) {
+  if job.valves.all(valve => valve.is_good()) {
     untouched = choices.map(_ => Choice.keep)
     prove score(choices) <= score(untouched)
   }
