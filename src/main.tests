@@ -440,3 +440,32 @@ test "a scrap shim with no replacement is reported, and never left alone" with s
     expect run_command("", input: sheet_text) == CommandResult { exit_code: 1, stdout }
   })
 }
+
+test "a closer reading may find a scrap shim's replacement, but never keeps it" with scenarios {
+  sheet_text = """
+    clearance intake 0.11-0.20mm
+    valve 1a intake shim 2.75mm scrap go 0.10mm no-go 0.13mm
+    valve 1b intake shim 2.40mm scrap go 0.10mm no-go 0.15mm
+    spares 2.42mm
+    shop 1.20-3.50mm step 0.05mm
+    """
+
+  stdout = """
+    Swap list: 2 of 2 valves
+      Valve  Gap now      Take out      Put in  From  Gap after
+      1a     0.10-0.13mm  2.75mm scrap  2.70mm  shop  0.15-0.18mm
+      1b     0.10-0.15mm  2.40mm scrap  2.35mm  shop  0.15-0.20mm
+
+    Shopping list: 2 shims
+      1 x 2.35mm for 1b
+      1 x 2.70mm for 1a
+
+    Measure again, before you swap or buy:
+      1b: a reading within 0.13-0.15mm would save 1 purchase
+
+    """
+
+  with_tool(() => {
+    expect run_command("", input: sheet_text) == CommandResult { stdout }
+  })
+}

@@ -42,6 +42,7 @@ pub spec fn is_remeasured(job: Job, at: Size, range: Span, later: Job) -> Bool {
     and later.spares == job.spares
     and later.shop == job.shop
     and later.valves[at].shim == job.valves[at].shim
+    and later.valves[at].is_scrap == job.valves[at].is_scrap
     and later.valves[at].clearance == job.valves[at].clearance
     and later.valves[at].gap() is :between(reading)
     and range.low <= reading.low
@@ -153,7 +154,8 @@ fn hopes_for(job: Job, at: Size) -> List<Hope> {
   gap = measured.span()
 
   var hopes = List<Hope>()
-  if doubtful_part(gap, valve.clearance.low, valve.clearance.high) is some(part) {
+  if not valve.is_scrap
+      and doubtful_part(gap, valve.clearance.low, valve.clearance.high) is some(part) {
     hopes.push(Hope { choice: :keep, gap: part })
   }
 

@@ -1,9 +1,13 @@
 import ./model { Garage, nanometers, no_gain }
-import ./samples { job_of, measured }
+import ./samples { job_of, measured, scrapped }
 
 test "a gap that straddles a limit may not need its swap" {
   expect best_chance(Plan(job_of([measured(2.75, 0.08, 0.13)])), 0)
     == Chance { gap: Span { low: 0.1, high: 0.13 }, gain: Gain { purchases: 1 } }
+}
+
+test "no reading saves the swap of a scrap shim" {
+  expect best_chance(Plan(job_of([scrapped(measured(2.75, 0.08, 0.13))])), 0) is none
 }
 
 test "of two spares that might save a purchase, the likelier is named" {
@@ -60,6 +64,15 @@ test "it agrees with the model when some shims are unread" {
   var chance_count = 0
   for seed in 0..500 {
     chance_count += compare_with_model(model.partly_read_garage(u64(seed), 1 + seed % 4))
+  }
+
+  expect chance_count > 200
+}
+
+test "it agrees with the model when some shims are scrap" {
+  var chance_count = 0
+  for seed in 0..500 {
+    chance_count += compare_with_model(model.worn_garage(u64(seed), 1 + seed % 4))
   }
 
   expect chance_count > 200

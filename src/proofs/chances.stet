@@ -17,10 +17,10 @@ spec fn suited_width(valve: Valve, gap: Span, thickness: Span) -> Int {
   min(gap.high.units, high) - max(gap.low.units, low)
 }
 
-// Whether a choice would put a valve in tolerance, if its gap was in `reading`.
+// Whether a choice would solve a valve, if its gap was in `reading`.
 spec fn would_solve(job: Job, at: Size, reading: Span, choice: Choice) -> Bool {
   at < job.valves.size and match choice {
-    :keep => job.valves[at].clearance.span().contains(reading)
+    :keep => not job.valves[at].is_scrap and job.valves[at].clearance.span().contains(reading)
     :unsolved => false
     :reuse(number) => number != at
       and number < job.shim_count()
