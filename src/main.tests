@@ -469,3 +469,34 @@ test "a closer reading may find a scrap shim's replacement, but never keeps it" 
     expect run_command("", input: sheet_text) == CommandResult { stdout }
   })
 }
+
+test "an unread shim may be worth pulling to replace a scrap one" with scenarios {
+  sheet_text = """
+    clearance intake 0.11-0.20mm
+    valve 1a intake shim 2.75mm scrap go 0.13mm no-go 0.15mm
+    valve 1b intake shim ? go 0.11mm no-go 0.13mm
+    spares 2.66mm
+    shop 1.20-3.50mm step 0.05mm
+    """
+
+  stdout = """
+    Swap list: 1 of 2 valves
+      Valve  Gap now      Take out      Put in  From  Gap after
+      1a     0.13-0.15mm  2.75mm scrap  2.75mm  shop  0.13-0.15mm
+      Leave alone: 1b
+
+    Shopping list: 1 shim
+      1 x 2.75mm for 1a
+      Not final: read the shims listed below first.
+
+    Measure again: nothing
+
+    Pull and read, once the gaps are measured:
+      1b: a shim of 2.70-2.73mm would save 1 purchase
+
+    """
+
+  with_tool(() => {
+    expect run_command("", input: sheet_text) == CommandResult { stdout }
+  })
+}

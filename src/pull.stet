@@ -26,6 +26,7 @@ pub spec fn is_read(job: Job, at: Size, later: Job) -> Bool {
     })
     and later.spares == job.spares
     and later.shop == job.shop
+    and later.valves[at].is_scrap == job.valves[at].is_scrap
     and later.valves[at].clearance == job.valves[at].clearance
     and later.valves[at].go == job.valves[at].go
     and later.valves[at].no_go == job.valves[at].no_go
@@ -36,7 +37,7 @@ pub spec fn is_read(job: Job, at: Size, later: Job) -> Bool {
 // The most that reading this one shim could gain, and every thickness that gains it.
 pub fn best_prospect(plan: Plan, at: Size) -> Prospect? {
   require at < plan.job.valves.size
-  require plan.job.valves[at].shim is none, plan.job.valves[at].is_in_tolerance()
+  require plan.job.valves[at].shim is none, plan.job.valves[at].is_good()
 
   // It's more than a saving in swaps, and its ranges are in order and don't touch.
   claim if result is some(prospect) {

@@ -1,6 +1,6 @@
 import ./lengths { Length }
-import ./model { nanometers, no_gain }
-import ./samples { job_of, measured, unread }
+import ./model { Garage, nanometers, no_gain }
+import ./samples { job_of, measured, scrapped, unread }
 
 fn range(low: Length, high: Length) -> Span { Span { low, high } }
 
@@ -30,26 +30,49 @@ test "a thickness that no sheet can have isn't named, and gains nothing" {
     == Prospect { thicknesses: [range(1000, 1000)], gain: Gain { solved: 1 } }
 }
 
-test "it agrees with trying every thickness in the model" {
-  var solving = 0, saving = 0, split = 0
-  for seed in 0..600 {
-    garage = model.partly_read_garage(u64(seed), 2 + seed % 4)
-    plan = Plan(garage.job())
-    for at, valve in garage.valves {
-      if valve.shim is not none or not valve.is_good() { continue }
-      (best, ranges) = garage.best_thicknesses(at)
-      prospect = best_prospect(plan, at) else {
-        expect (best.0, best.1) == (0, 0)
-        continue
-      }
+test "a scrap shim can't take the unread one's place" {
+  tight = measured(2.75, 0.05, 0.08)
+  expect best_prospect(Plan(job_of([tight, unread(0.18, 0.2)])), 1) is not none
+  expect best_prospect(Plan(job_of([scrapped(tight), unread(0.18, 0.2)])), 1) is none
+}
 
-      expect (prospect.gain.solved, prospect.gain.purchases, 0) == best and best > no_gain
-      expect prospect.thicknesses.map(span => (nanometers(span.low), nanometers(span.high)))
-        == ranges
-      if best.0 > 0 { solving += 1 } else { saving += 1 }
-      if ranges.size > 1 { split += 1 }
+// Returns the prospects of the garage's unread shims.
+fn compare_with_model(garage: Garage) -> List<Prospect> {
+  plan = Plan(garage.job())
+  var prospects = List<Prospect>()
+  for at, valve in garage.valves {
+    if valve.shim is not none or not valve.is_good() { continue }
+    (best, ranges) = garage.best_thicknesses(at)
+    prospect = best_prospect(plan, at) else {
+      expect (best.0, best.1) == (0, 0)
+      continue
     }
+
+    expect (prospect.gain.solved, prospect.gain.purchases, 0) == best and best > no_gain
+    expect prospect.thicknesses.map(span => (nanometers(span.low), nanometers(span.high))) == ranges
+    prospects.push(prospect)
   }
 
-  expect solving > 30 and saving > 30 and split > 10
+  prospects
+}
+
+test "it agrees with trying every thickness in the model" {
+  var prospects = List<Prospect>()
+  for seed in 0..600 {
+    prospects += compare_with_model(model.partly_read_garage(u64(seed), 2 + seed % 4))
+  }
+
+  expect prospects.count(prospect => prospect.gain.solved > 0) > 30
+  expect prospects.count(prospect => prospect.gain.purchases > 0) > 30
+  expect prospects.count(prospect => prospect.thicknesses.size > 1) > 10
+}
+
+test "it agrees with the model when some shims are scrap" {
+  var prospects = List<Prospect>()
+  for seed in 0..1000 {
+    prospects += compare_with_model(model.worn_garage(u64(seed), 2 + seed % 4))
+  }
+
+  expect prospects.count(prospect => prospect.gain.solved > 0) > 20
+  expect prospects.count(prospect => prospect.gain.purchases > 0) > 20
 }

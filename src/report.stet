@@ -142,20 +142,24 @@ fn pull_list(job: Job, lines: Str) -> Text {
 fn pull_advice(plan: Plan, at: Size) -> Text? {
   valve = plan.job.valves[at]
   if valve.shim is not none { return none }
-  if valve.is_in_tolerance() {
+  if valve.is_good() {
     prospect = try pull.best_prospect(plan, at)
     thicknesses = prospect.thicknesses.map(range => aim_text(valve, range))
     return "a shim of {thicknesses.join(" or ")} would {gain_text(prospect.gain)}"
   }
 
-  // The gap is out of tolerance, so the changes are all on one side of 0.
-  changes = try valve.changes()
-  if changes.low > 0 {
-    return "it needs a shim that's {aim_text(valve, changes)} thicker"
+  "it needs a shim that's {changes_text(valve, try valve.changes())}"
+}
+
+fn changes_text(valve: Valve, changes: Span) -> Text {
+  if changes.low >= 0 { return "{aim_text(valve, changes)} thicker" }
+  if changes.high <= 0 {
+    return "{aim_text(valve, Span { low: -changes.high, high: -changes.low })} thinner"
   }
 
-  thinning = Span { low: -changes.high, high: -changes.low }
-  "it needs a shim that's {aim_text(valve, thinning)} thinner"
+  // The gap is in tolerance, and only needs a shim because its own is scrap.
+  (thinning, thickening) = (Span { low: 0, high: -changes.low }, Span { ..changes, low: 0 })
+  "{aim_text(valve, thinning)} thinner or {aim_text(valve, thickening)} thicker"
 }
 
 // A line for each valve that there's advice for, in the sheet's order.

@@ -212,6 +212,47 @@ test "a change is in the clearance's unit, or in millimeters if rounding would l
       """)
 }
 
+test "an unread scrap shim is unsolved, and is pulled even if its gap is in tolerance" {
+  expect report_for("""
+    clearance inch 0.004-0.008in
+    valve a c shim ? scrap go 0.12mm no-go 0.17mm
+    valve b c shim ? scrap go 0.10mm no-go 0.15mm
+    valve c c shim ? scrap go 0.15mm no-go 0.20mm
+    valve d c shim ? scrap go 0.10mm no-go 0.20mm
+    valve e c shim ? scrap go 0.08mm no-go 0.13mm
+    valve f c shim ? scrap go 0.08mm no-go 0.20mm
+    valve g inch shim ? scrap go 0.13mm no-go 0.15mm
+    shop 2-3mm step 0.05mm
+    """)
+    == """
+      Swap list: nothing to swap
+
+      Shopping list: nothing to buy
+        Not final: read the shims listed below first.
+
+      NOT SOLVED: 7 valves, left with the same shim
+        a: its gap is 0.12-0.17mm, and its shim hasn't been read
+        b: its gap is 0.10-0.15mm, and its shim hasn't been read
+        c: its gap is 0.15-0.20mm, and its shim hasn't been read
+        d: its gap is 0.10-0.20mm, and its shim hasn't been read
+        e: its gap is 0.08-0.13mm, and its shim hasn't been read
+        f: its gap is 0.08-0.20mm, and its shim hasn't been read
+        g: its gap is 0.13-0.15mm, and its shim hasn't been read
+
+      Measure again, before you swap or buy:
+        f: get its gauges within 0.10mm of each other before you pull its shim
+
+      Pull and read, once the gaps are measured:
+        a: it needs a shim that's 0.00-0.03mm thinner or 0.00-0.02mm thicker
+        b: it needs a shim that's 0.00-0.05mm thinner
+        c: it needs a shim that's 0.00-0.05mm thicker
+        d: it needs a shim that's 0.00mm thicker
+        e: it needs a shim that's 0.02-0.07mm thinner
+        g: it needs a shim that's 0.000-0.002in thinner or 0.0000-0.0011in thicker
+
+      """
+}
+
 test "the shopping list is final if there's no shim to pull yet" {
   printed = report_for("valve a c shim ? {each("go 0.05mm", "go 0.05mm no-go 0.16mm")}")
   expect printed.ends_with("\n\nPull and read: nothing\n") and not printed.contains("Not final")

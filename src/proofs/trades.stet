@@ -3,7 +3,7 @@
 part of pull
 
 spec fn is_unread_and_good(job: Job, at: Size) -> Bool {
-  at < job.valves.size and job.valves[at].shim is none and job.valves[at].is_in_tolerance()
+  at < job.valves.size and job.valves[at].shim is none and job.valves[at].is_good()
 }
 
 // The least that a valve's shim could measure, which is its thickness if that's exact.
