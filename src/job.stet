@@ -119,7 +119,11 @@ pub fn Job.cost(self, choice: Choice) -> u32 {
 }
 
 pub fn Job.offers(self, at: Size, choices: [Choice]) -> List<Offer> {
-  choices.map(choice => Offer { shim: choice.shim(at), cost: @cost(choice) })
+  choices.map(choice => Offer {
+    shim: choice.shim(at),
+    cost: @cost(choice),
+    keeps_scrap: choice is :unsolved and @valves[at].is_scrap,
+  })
 }
 
 // Scores compare by their fields, in order, and the lower one is better.

@@ -3,7 +3,11 @@
 import graph { Network }
 
 // An offer with no shim is a purchase, which competes with nothing.
-pub data Offer { shim: Size?, cost: u32 }
+pub data Offer { shim: Size?, cost: u32, keeps_scrap: Bool = false }
+
+fn Offer.outlay(self, prices: [Size]) -> Int {
+  Int(@cost) + if @shim is some(shim) { prices[shim] } else { 0 }
+}
 
 // Returns the position of each valve's offer. There has to be some way to serve every valve.
 pub fn cheapest(offers: [List<Offer>], shim_count: Size) -> List<Size> {
@@ -47,8 +51,7 @@ pub fn prices(offers: [List<Offer>], picks: [Size], shim_count: Size) -> List<Si
   for _ in 0..offers.size {
     var has_risen = false
     for valve, own_offers in offers {
-      picked = own_offers[picks[valve]]
-      paid = Int(picked.cost) + if picked.shim is some(shim) { prices[shim] } else { 0 }
+      paid = own_offers[picks[valve]].outlay(prices)
       for offer in own_offers {
         shim = offer.shim else continue
         if prices[shim] + offer.cost < paid {
@@ -62,4 +65,28 @@ pub fn prices(offers: [List<Offer>], picks: [Size], shim_count: Size) -> List<Si
   }
 
   prices
+}
+
+// Of the matchings that are as cheap as `picks`, one that keeps the fewest scrap shims. They're
+// those in which each valve has the same outlay, and every shim that has a price is taken.
+pub fn with_least_scrap(offers: [List<Offer>], picks: [Size], prices: [Size]) -> List<Size> {
+  picked = List.filled_by(offers.size, valve => offers[valve][picks[valve]])
+  if not picked.any(offer => offer.keeps_scrap) { return picks }
+
+  var ties = List.filled(offers.size, List<Offer>())
+  var positions = List.filled(offers.size, List<Size>())
+  for valve, own_offers in offers {
+    for position, offer in own_offers {
+      if offer.outlay(prices) != picked[valve].outlay(prices) { continue }
+
+      // Passing over a shim that has a price costs more than keeping every scrap one.
+      is_priced = offer.shim is some(shim) and prices[shim] > 0
+      cost = (if is_priced { 0 } else { offers.size + 1 }) + (if offer.keeps_scrap { 1 } else { 0 })
+      ties[valve].push(Offer { ..offer, cost: u32(cost) })
+      positions[valve].push(position)
+    }
+  }
+
+  tie_picks = cheapest(ties, prices.size)
+  List.filled_by(offers.size, valve => positions[valve][tie_picks[valve]])
 }

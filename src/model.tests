@@ -187,42 +187,46 @@ fn Garage.on_sale(self) -> List<Range> {
 }
 
 // The fewest unsolved valves, then the fewest purchases, then the fewest valves disturbed.
-pub fn Garage.best_score(self) -> Tally {
-  @scores(@shims(), @on_sale(), 0, []).min() else panic("doing nothing is a plan")
+pub fn Garage.best_score(self) -> Tally { @best_outcome().0 }
+
+// The best score, and the fewest scrap shims that a plan with that score leaves in.
+pub fn Garage.best_outcome(self) -> (Tally, Int) {
+  @outcomes(@shims(), @on_sale(), 0, []).min() else panic("doing nothing is a plan")
 }
 
-// The score of every way to deal with the valves from `at` on, without the shims in `taken`.
-fn Garage.scores(
+// The outcome of every way to deal with the valves from `at` on, without the shims in `taken`.
+fn Garage.outcomes(
   self,
   shims: [Range?],
   on_sale: [Range],
   at: Int,
   taken: List<Int>,
-) -> List<Tally> {
-  valve = @valves.get(at) else return [(0, 0, 0)]
-  var scores = List<Tally>()
+) -> List<(Tally, Int)> {
+  valve = @valves.get(at) else return [((0, 0, 0), 0)]
+  var outcomes = List<(Tally, Int)>()
   for number, shim in shims {
     if taken.has(number) or (number != at and not valve.is_good_with(shim)) { continue }
-    for (unsolved, bought, disturbed) in @scores(shims, on_sale, at + 1, taken + [number]) {
-      scores.push(
+    rest = @outcomes(shims, on_sale, at + 1, taken + [number])
+    for ((unsolved, bought, disturbed), scrap) in rest {
+      outcomes.push(
         if number != at {
-          (unsolved, bought, disturbed + 1)
+          ((unsolved, bought, disturbed + 1), scrap)
         } else if valve.is_good() {
-          (unsolved, bought, disturbed)
+          ((unsolved, bought, disturbed), scrap)
         } else {
-          (unsolved + 1, bought, disturbed)
+          ((unsolved + 1, bought, disturbed), if valve.is_scrap { scrap + 1 } else { scrap })
         }
       )
     }
   }
 
   if on_sale.any(shim => valve.is_good_with(shim)) {
-    for (unsolved, bought, disturbed) in @scores(shims, on_sale, at + 1, taken) {
-      scores.push((unsolved, bought + 1, disturbed + 1))
+    for ((unsolved, bought, disturbed), scrap) in @outcomes(shims, on_sale, at + 1, taken) {
+      outcomes.push(((unsolved, bought + 1, disturbed + 1), scrap))
     }
   }
 
-  scores
+  outcomes
 }
 
 // What it would gain if a new reading put one valve's gap from `low` to `high`.

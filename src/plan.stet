@@ -149,11 +149,11 @@ pub fn best_from(job: Job, menus: [List<Choice>]) -> List<Choice> {
   }
 
   offers = List.filled_by(menus.size, at => job.offers(at, menus[at]))
-  picks = matching.cheapest(offers, job.shim_count())
+  cheapest = matching.cheapest(offers, job.shim_count())
+  prices = matching.prices(offers, cheapest, job.shim_count())
+  picks = matching.with_least_scrap(offers, cheapest, prices)
   choices = List.filled_by(menus.size, at => menus[at][picks[at]])
   if shares_a_shim(choices) { panic("the matching gives no shim to two valves") }
-
-  prices = matching.prices(offers, picks, job.shim_count())
   if not prices_support(job, menus, choices, prices) { panic("the matching is the cheapest") }
   proof supported_is_best(job, menus, choices, prices)
   choices

@@ -40,6 +40,15 @@ test "two scrap valves don't trade shims" {
   expect Plan(job_of([valve, valve])).choices == [buy, buy]
 }
 
+test "a scrap valve gets the last spare, unless another would make a better plan with it" {
+  // The shop has nothing this thick.
+  (worn, tight) = (scrapped(measured(3.5, 0.13, 0.15)), measured(3.6, 0.05, 0.08))
+  expect Plan(job_of([worn, tight], [3.5])).choices == [:reuse(2), :unsolved]
+  expect Plan(job_of([tight, worn], [3.5])).choices == [:unsolved, :reuse(2)]
+  expect Plan(job_of([worn, tight, measured(3.7, 0.05, 0.08)], [3.5])).choices
+    == [:unsolved, :reuse(3), :reuse(1)]
+}
+
 test "a spare goes to the valve that the shop can't serve" {
   expect Plan(job_of([measured(2.75, 0.05, 0.08), measured(2.72, 0.05, 0.14)], [2.665])).choices
     == [:buy(NewShim { size: 2.65 }), :reuse(2)]
@@ -86,6 +95,22 @@ test "the model agrees when some shims are scrap" {
     garage = model.worn_garage(u64(seed), 1 + seed % 6)
     Score { unsolved, purchases, disturbed } = Plan(garage.job()).score()
     expect (unsolved, purchases, disturbed) == garage.best_score()
+  }
+}
+
+test "no plan that ties in the model takes out more scrap" {
+  for seed in 0..2000 {
+    // With only one size on sale, valves often go without.
+    var garage = model.worn_garage(u64(seed), 2 + seed % 5)
+    for edit line in garage.shop { line.sizes.high = line.sizes.low }
+    plan = Plan(garage.job())
+    var left_in = 0
+    for at, valve in garage.valves {
+      if valve.is_scrap and plan.choices[at] is :unsolved { left_in += 1 }
+    }
+
+    Score { unsolved, purchases, disturbed } = plan.score()
+    expect ((unsolved, purchases, disturbed), left_in) == garage.best_outcome()
   }
 }
 
