@@ -61,6 +61,31 @@ pub proof fn unread_shim_stays(plan: Plan, at: Size) {
   claim not plan.choices.has(:reuse(at))
 }
 
+// A scrap shim goes in no other valve. It comes out of its own, unless that's reported as unsolved.
+pub proof fn scrap_shim_is_finished(plan: Plan, at: Size) {
+  require at < plan.job.valves.size, plan.job.valves[at].is_scrap
+  claim not plan.choices.has(:reuse(at))
+  claim plan.choices[at] is not :keep
+}
+
+// A scrap shim only stays in if its valve would accept nothing that's on sale, and no spare that's
+// left over.
+pub proof fn scrap_shim_is_replaced(plan: Plan, at: Size, choice: Choice) {
+  require at < plan.job.valves.size, plan.job.valves[at].is_scrap
+  require match choice {
+    :buy(shim) =>
+      shop.is_sold(plan.job.shop, shim) and plan.job.valves[at].accepts(shim.thickness())
+    :reuse(number) => plan.job.spares.get(number - plan.job.valves.size) is some(spare)
+      and not plan.choices.has(choice)
+      and plan.job.valves[at].accepts(spare.thickness.span())
+    :keep | :unsolved => false
+  }
+
+  claim plan.choices[at] is :reuse(_) | :buy(_)
+
+  prove is_sound(plan.job, plan.choices.with_item_at(at, choice))
+}
+
 // Unless a valve is reported as unsolved, its gap ends up in tolerance, whatever it really was and
 // whatever the two shims really measure, even if one is unread. This reads the measurements
 // themselves, so a slip in `Job.shim` or `NewShim.thickness` can't hide a bad gap.
