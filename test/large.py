@@ -28,7 +28,7 @@ USUAL_SHOP = [("2-4mm", "0.05mm", None)]
 
 # A gauge is None if there's none of that kind, and an unread shim is "?". Each spare is a thickness
 # and a count.
-Valve = namedtuple("Valve", "kind shim go no_go")
+Valve = namedtuple("Valve", "kind shim go no_go is_scrap", defaults=[False])
 Sheet = namedtuple("Sheet", "valves spares shop")
 
 # How often each kind of case came up.
@@ -98,6 +98,12 @@ def half_read(sheet):
     return sheet._replace(valves=valves)
 
 
+def worn(sheet):
+    """Every third shim is scrap."""
+    scrap = {name: sheet.valves[name]._replace(is_scrap=True) for name in list(sheet.valves)[::3]}
+    return sheet._replace(valves=sheet.valves | scrap)
+
+
 def crowded_sheet():
     """Every unread shim could help every tight valve, and be replaced by any of 100 spares."""
     valves = {f"v{n}": Valve("intake", f"2.7{n:02}mm", "0.05mm", "0.08mm") for n in range(16)}
@@ -108,9 +114,9 @@ def crowded_sheet():
 
 def sheet_text(sheet):
     lines = [f"clearance {kind} {limits}" for kind, limits in CLEARANCES.items()]
-    for name, (kind, shim, go, no_go) in sheet.valves.items():
+    for name, (kind, shim, go, no_go, is_scrap) in sheet.valves.items():
         gauges = (f" go {go}" if go else "") + (f" no-go {no_go}" if no_go else "")
-        lines.append(f"valve {name} {kind} shim {shim}{gauges}")
+        lines.append(f"valve {name} {kind} shim {shim}{' scrap' * is_scrap}{gauges}")
     for sizes, step, within in sheet.shop:
         lines.append(f"shop {sizes} step {step}" + (f" within {within}" if within else ""))
     spares = [shim if count == 1 else f"{shim} x{count}" for shim, count in sheet.spares]
@@ -148,6 +154,8 @@ def covers(outer, inner):
 
 @cache
 def is_good(valve, fitted=None):
+    if valve.is_scrap and not fitted:
+        return False
     return covers(ends(CLEARANCES[valve.kind]), gap_after(valve, fitted))
 
 
@@ -181,7 +189,7 @@ def least_cost(costs):
 def best_score(sheet):
     """The fewest unsolved valves, then purchases, then swaps. Every spare is laid out."""
     swap, purchase, unsolved = 1, 10**6, 10**12
-    shims = [valve.shim != "?" and ends(valve.shim) for valve in sheet.valves.values()]
+    shims = [v.shim != "?" and not v.is_scrap and ends(v.shim) for v in sheet.valves.values()]
     shims += [ends(shim) for shim, count in sheet.spares for _ in range(count)]
     new_shims = [(size - error, size + error) for size, error in on_sale(sheet)]
     costs = []
@@ -219,8 +227,9 @@ def carry_out(sheet, printed):
     assert all(is_good(sheet.valves[name]) for name in kept)
     assert not any(is_good(sheet.valves[name]) for name in unsolved)
 
-    # The bench has the spares, the shopping list and every shim that's taken out.
-    bench = Counter((f"valve {name}", sheet.valves[name].shim) for name, *_ in swaps)
+    # The bench has the spares, the shopping list and every shim that's taken out and isn't scrap.
+    sound = [name for name, *_ in swaps if not sheet.valves[name].is_scrap]
+    bench = Counter((f"valve {name}", sheet.valves[name].shim) for name in sound)
     for shim, count in sheet.spares:
         bench["spares", shim] += count
     for count, label, names in re.findall(r"^  (\d+) x (.+) for (.+)", printed, re.MULTILINE):
@@ -230,7 +239,7 @@ def carry_out(sheet, printed):
 
     for name, now, removed, label, source, after in swaps:
         valve = sheet.valves[name]
-        assert removed == valve.shim != "?"
+        assert removed == valve.shim + " scrap" * valve.is_scrap and valve.shim != "?"
         assert bench[source, label] > 0, f"{name} gets a shim that isn't on the bench"
         bench[source, label] -= 1
         fitted = bought_range(sheet, label) if source == "shop" else ends(label)
@@ -247,6 +256,8 @@ def carry_out(sheet, printed):
     uses = Counter(row[3] for row in swaps if row[4] == "spares")
     seen["an x2 that ran out"] += any(1 < count == uses[shim] for shim, count in sheet.spares)
     seen["an unsolved valve"] += bool(unsolved)
+    seen["a scrap shim taken out"] += len(sound) < len(swaps)
+    seen["a scrap shim left in"] += any(sheet.valves[name].is_scrap for name in unsolved)
     return score
 
 
@@ -295,11 +306,12 @@ def pull_and_read(sheet, printed, score):
         if valve.shim != "?" or gap_after(valve) is None or is_too_wide_to_pull(valve):
             assert name not in advice
         elif not is_good(valve):
-            changes, way = advice[name].removeprefix("it needs a shim that's ").split()
-            for change in ends(changes):
-                fitted = 3 + {"thicker": change, "thinner": -change}[way]
-                assert is_good(valve._replace(shim="3mm"), (fitted, fitted)), f"{name} is out"
-            seen["a change"] += 1
+            parts = advice[name].removeprefix("it needs a shim that's ").split(" or ")
+            for changes, way in map(str.split, parts):
+                for change in ends(changes):
+                    fitted = 3 + {"thicker": change, "thinner": -change}[way]
+                    assert is_good(valve._replace(shim="3mm"), (fitted, fitted)), f"{name} is out"
+            seen["a change" if len(parts) == 1 else "a change either way"] += 1
         elif name in advice:
             ranges, gain = re.fullmatch(r"a shim of (.+) would (.+?)s?", advice[name]).groups()
             for numbers, unit in re.findall(r"(\S+)(mm|in)", ranges):
@@ -339,7 +351,14 @@ for seed in range(60):
     check_engine(half_read(hard_sheet(seed, [4, 8, 16][seed % 3], spare_count=seed % 7)))
 check_engine(half_read(easy_sheet(seed=0, valve_count=32, spare_count=100)), max_seconds=2)
 check_engine(crowded_sheet(), max_seconds=2)
-assert len(seen) == 6 and min(seen.values()) >= 10, seen
+
+for seed in range(60):
+    sheet = worn(hard_sheet(seed, [4, 8, 16][seed % 3], spare_count=seed % 7))
+    check_engine(half_read(sheet) if seed % 2 else sheet)
+check_engine(worn(hard_sheet(seed=1, valve_count=200, spare_count=5)))
+check_engine(worn(half_read(easy_sheet(seed=0, valve_count=32, spare_count=100))), max_seconds=2)
+check_engine(worn(crowded_sheet()), max_seconds=2)
+assert len(seen) == 9 and min(seen.values()) >= 10, seen
 
 too_many = run("clearance c 1-2mm\n" + "".join(f"valve {n} c shim 1mm\n" for n in range(65_535)))
 assert (too_many.returncode, too_many.stdout) == (2, ""), too_many
