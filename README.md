@@ -29,8 +29,8 @@ That prints:
       R-in2: a reading within 0.11-0.15mm would save 1 swap
 
 Take out all the shims on the swap list before you put any in. With no file, the sheet is read from
-standard input. The exit code is 0 if the plan puts every gap in tolerance, 1 if some valve is left
-unsolved, 2 for bad input and 3 if the output was lost.
+standard input. The exit code is 0 if the plan puts every gap in tolerance and takes out every scrap
+shim, 1 if some valve is left unsolved, 2 for bad input and 3 if the output was lost.
 
 ## Two passes, to pull fewer shims
 
@@ -86,6 +86,23 @@ In examples/second-pass.txt, 1b turned out to be 2.60mm and 2b 2.68mm, and 2a is
 A good valve's line supposes that only its shim is read, and is for an exact thickness. What you read
 can make another shim worth pulling, so go on while the shopping list says "Not final".
 
+## Scrap shims
+
+If a shim is pitted or dished, write `scrap` straight after it:
+
+    valve 1a intake shim 2.75mm scrap go 0.13mm no-go 0.18mm
+
+It comes out even if its gap is in tolerance, and goes in no other valve. Its valve gets a spare, a
+shim from another valve or a new one, which may be just as thick. "Take out" shows what to throw away:
+
+    Swap list: 1 of 1 valve
+      Valve  Gap now      Take out      Put in  From  Gap after
+      1a     0.13-0.18mm  2.75mm scrap  2.75mm  shop  0.13-0.18mm
+
+If the plan has no safe shim for that valve, it's listed under NOT SOLVED, and **the scrap shim is
+still in it.** So is one that you wrote as `shim ? scrap`, until you've read it, since its thickness
+decides its replacement's.
+
 ## The sheet
 
     clearance intake 0.11-0.20mm    # a name, and the permitted range
@@ -97,7 +114,7 @@ can make another shim worth pulling, so go on while the shopping list says "Not 
   `2.74-2.76mm`, `2.75+-0.01mm` or `2.75±0.01mm`. A single number is taken as exact.
 - `valve` gives a name, a clearance from an earlier line and the shim that's in it now. The gauges
   after `go` went into the gap, and those after `no-go` didn't. The shim may be `?` if you haven't
-  read it, but no other length may.
+  read it, but no other length may. It may be followed by `scrap`, but a gauge or a spare may not.
 - `spares` lists loose shims, and `x2` after one means that you have two of it.
 - `shop` gives the sizes that you can buy, and `within`, which is optional, how far a new shim may be
   from its size. The sizes themselves can't have `+-`. You can have several shop lines. With none,
@@ -112,6 +129,8 @@ the measurements as they were read, in millimeters.
 - The plan only gives a valve a shim, or leaves it alone as good, if its gap will be in tolerance for
   every width that agrees with its gauges and every thickness in the shims' ranges.
 - The plan never moves an unread shim, so that holds whatever such a shim turns out to be.
+- The plan never puts a scrap shim in another valve, and never leaves its valve alone as good. The
+  shim comes out, or else the valve is unsolved.
 - The changes of thickness that are worked out for an unread valve are exactly those that put its
   whole gap in tolerance.
 - The range that's worked out for "Gap after" leaves out no gap that the swap could give.
@@ -125,8 +144,10 @@ so does each plan behind the lists to measure again and to pull. If one failed, 
 stop without printing anything.
 - No shim is put in two valves, or taken from a valve that isn't getting another.
 - No safe plan leaves fewer valves unsolved. None that solves as many needs fewer purchases, and none
-  that also buys as few disturbs fewer valves. So an engine that's in tolerance is left alone. A plan
-  that moves an unread shim doesn't count as safe.
+  that also buys as few disturbs fewer valves. So an engine that's in tolerance and has no scrap
+  shim is left alone. A plan that moves an unread shim, or reuses a scrap one, doesn't count as safe.
+- A scrap shim that's been read only stays in if no size on sale, and no spare that's left over, is
+  safe for its valve.
 - If one gap is measured again, any reading within the range that's named gives exactly the gain
   that's named. No other reading inside the old gap gains more, and no wider one gains as much. If a
   gap has a range and isn't listed, no reading inside it gains anything. Nothing is promised for a
@@ -141,16 +162,18 @@ stop without printing anything.
 - Printing. The proofs stop at the plan's numbers, so they don't cover rounding to inches, counting
   and wording a gain, naming a shim's `within`, saying that the shop's sizes were assumed, listing
   the valves whose gauges give no range or too wide a one, choosing each unread valve's line, saying
-  "thinner", "thicker" or "Not final", or the exit code.
+  "thinner", "thicker", "scrap" or "Not final", or the exit code.
 - That the thicknesses which are named stop at 0 and 1000mm.
+- That a tie between plans goes to one that takes out the most scrap.
 - That the search always finds a plan that passes the check.
 
 Those are tested on drawn sheets with mixed units, counted spares, several shop lines, unsolved
-valves and unread shims. For small engines, the plan, the list to measure again and the good valves'
-thicknesses are compared with a model that tries every plan, every closer reading and every thickness
-(src/model.tests). For up to 256 valves, test/large.py carries out the printed lists and compares
-their counts with the best that another algorithm finds. For up to 16, it also takes each reading
-that's asked for, and for up to 32 it tries both ends of each change and thickness that's named.
+valves, and unread and scrap shims. For small engines, the plan, the list to measure again and the
+good valves' thicknesses are compared with a model that tries every plan, every closer reading and
+every thickness (src/model.tests). For up to 256 valves, test/large.py carries out the printed lists
+and compares their counts with the best that another algorithm finds. For up to 16, it also takes
+each reading that's asked for, and for up to 32 it tries both ends of each change and thickness
+that's named.
 
 An engine with 64 valves and 500 spares takes under a second. One with 1,000 valves takes a minute.
 With half the shims unread, 32 valves and 100 spares take under half a second, and 320 valves take

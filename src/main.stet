@@ -13,9 +13,11 @@ import ./sheet
 //   clearance intake 0.11-0.20mm
 //   valve 1a intake shim 2.75mm go 0.003in no-go 0.004in
 //   valve 1b intake shim ? go 0.13mm no-go 0.15mm
+//   valve 2a intake shim 2.70mm scrap go 0.13mm no-go 0.18mm
 //   spares 2.70mm 2.65+-0.005mm x2
 //   shop 1.20-3.50mm step 0.05mm
 // Write `shim ?` for a shim that you haven't read. Read those that it lists, and run it again.
+// Write `scrap` straight after a valve's shim to have it replaced, and put in no other valve.
 data Options {
   sheet: cli.FileOrDash?,  // the measurements (standard input, if it's left out)
 }

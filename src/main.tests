@@ -25,6 +25,12 @@ test "the sheet is a file or standard input" with scenarios {
   })
 }
 
+test "the help says how to mark a shim as scrap" with scenarios {
+  with_tool(() => {
+    expect run_command("--help").stdout.contains("shim 2.70mm scrap go")
+  })
+}
+
 test "an unsolved valve gives exit code 1" with scenarios {
   with_tool(() => {
     result = run_command("", input: good_sheet + "valve b in shim 2.75mm go 0.1mm")
