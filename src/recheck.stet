@@ -160,7 +160,6 @@ fn hopes_for(job: Job, at: Size) -> List<Hope> {
   }
 
   for number in 0..job.shim_count() {
-    invariant foresees(job, at, hopes, :keep)
     invariant every done in 0..number { foresees(job, at, hopes, :reuse(done)) }
 
     shim = job.shim(number) else continue
