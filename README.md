@@ -122,48 +122,58 @@ decides its replacement's.
 
 ## What's proved, and what isn't
 
-Python's decimal module (src/lengths.py) converts the ranges, and the rest is Stet. These hold for
-the measurements as they were read, in millimeters.
+Python's decimal module (src/lengths.py) converts the ranges, and the rest is Stet. The rules below
+are about the plan's exact numbers, in millimeters. Reading the sheet and printing are only tested.
+
+A shim is *safe* for a valve if the gap will be in tolerance, whatever the old gap and the shims really
+measure within their ranges. A *gain* is more valves solved, or else fewer purchases, or else fewer
+swaps.
 
 **Proved**
-- The plan only gives a valve a shim, or leaves it alone as good, if its gap will be in tolerance for
-  every width that agrees with its gauges and every thickness in the shims' ranges.
-- The plan never moves an unread shim, so that holds whatever such a shim turns out to be.
+- The plan only fits a shim that's safe, and only leaves a valve alone as good if its whole gap is in
+  tolerance.
+- The plan never moves an unread shim, so it's safe whatever that shim turns out to be.
 - The plan never puts a scrap shim in another valve, and never leaves its valve alone as good. The
   shim comes out, or else the valve is unsolved.
-- The changes of thickness that are worked out for an unread valve are exactly those that put its
-  whole gap in tolerance.
-- The range that's worked out for "Gap after" leaves out no gap that the swap could give.
+- For an unread shim, the range of "thinner" or "thicker" is exactly the changes that put the whole
+  gap in tolerance.
+- "Gap after" leaves out no gap that the swap could give.
 - Only sizes that the shop sells are bought. Of those that are safe, it's the one that leaves the gap
   nearest the middle of its clearance, and the thinner of two that tie.
-- The planner is given no more of a spare than you have. It's given at most one for each valve from
-  a count such as `x99`, and the rest couldn't have made a better plan.
+- The plan is made from no more of a spare than you have. A large count, such as `x99`, is cut down
+  first, and that never makes the plan worse.
 
 **Checked on every run,** by a check that's proved to be enough. The printed plan has to pass it, and
 so does each plan behind the lists to measure again and to pull. If one failed, the program would
-stop without printing anything.
+stop without printing a plan.
 - No shim is put in two valves, or taken from a valve that isn't getting another.
 - No safe plan leaves fewer valves unsolved. None that solves as many needs fewer purchases, and none
   that also buys as few disturbs fewer valves. So an engine that's in tolerance and has no scrap
-  shim is left alone. A plan that moves an unread shim, or reuses a scrap one, doesn't count as safe.
+  shim is left alone. Plans that move an unread shim, reuse a scrap one, or take the shim from an
+  unsolved valve aren't considered.
 - A scrap shim that's been read only stays in if no size on sale, and no spare that's left over, is
   safe for its valve.
-- If one gap is measured again, any reading within the range that's named gives exactly the gain
-  that's named. No other reading inside the old gap gains more, and no wider one gains as much. If a
-  gap has a range and isn't listed, no reading inside it gains anything. Nothing is promised for a
-  reading that falls outside the old gap, or for two new readings together.
-- If one good valve's unread shim is read, an exact thickness gives the gain that's named if it's in
-  the ranges that are named, and gives less if it isn't. If the valve isn't listed, no reading of its
-  shim, exact or not, solves a valve or saves a purchase. Nothing is promised for two shims together,
-  and a reading with doubt, such as 2.68+-0.005mm, may gain less than was named.
+- If you measure one gap again, any reading within the named range gives exactly the named gain. No
+  other reading inside the old gap gains more, and no wider one gains as much. If a gap has a range
+  and isn't listed, no reading inside it gains anything.
+- If you read one good valve's shim, an exact thickness in the named ranges gives the named gain, and
+  any other gives less. If the valve isn't listed, reading its shim can't solve a valve or save a
+  purchase.
+
+**What those rules don't promise**
+- That a scrap shim comes out whenever it could. If there aren't enough shims to go round, its valve
+  counts like any other. So the plan may leave it unsolved to save a purchase or a swap, and a named
+  gain may depend on leaving it unsolved.
+- Anything about two new readings together, or a reading that falls outside the old gap.
+- The full gain from a shim that's read with doubt, such as 2.68+-0.005mm.
 
 **Only tested**
 - Reading the sheet, and converting between inches and millimeters.
-- Printing. The proofs stop at the plan's numbers, so they don't cover rounding to inches, counting
-  and wording a gain, naming a shim's `within`, saying that the shop's sizes were assumed, listing
-  the valves whose gauges give no range or too wide a one, choosing each unread valve's line, saying
-  "thinner", "thicker", "scrap" or "Not final", or the exit code.
-- That the thicknesses which are named stop at 0 and 1000mm.
+- Printing: the words, the exit code, counting a gain, and rounding to inches. A range to aim for is
+  rounded inward, so a length just outside it may do as well.
+- Choosing what to say: which line an unread valve gets, which gauges give no range or too wide a
+  one, and when to print "scrap", "Not final", a shim's `within` or that the shop's sizes were assumed.
+- That the named thicknesses stop at 0 and 1000mm.
 - That a tie between plans goes to one that takes out the most scrap.
 - That the search always finds a plan that passes the check.
 
