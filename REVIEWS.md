@@ -69,3 +69,47 @@ Each of these was seen, and follows NOTES.md. The clearance is 0.11-0.20mm.
    to buy a shim and pull none. If they're 2.67mm and 2.71mm, there's nothing to buy.
 5. **Is "it needs a shim that's 0.00mm thicker" clear enough?** That's the line to pull for
    `shim ? scrap go 0.11mm no-go 0.20mm`, and it means one of the very same thickness.
+
+## 2027-01-07, second review, at 7951cf9
+
+**No new bug was found.** The code hasn't changed since the review above, so its bug is still open.
+
+**Tried**
+- 8,000 drawn sheets of 7 to 14 valves, with several gauges to a gap in any order, clearances in
+  inches or with `±`, and unread and scrap shims. A separate solver agreed with the plans, the ties
+  over scrap, the reasons under NOT SOLVED and the rounded ranges. Shuffling the lines changed no
+  count and no gain.
+- README.md's passes, followed until the list was final, on 2,000 drawn engines of 16 unread shims.
+  They always ended, but usually took three runs or more. See 6, below.
+- The Python side: a hostile PYTHONPATH, PYTHONHOME or working folder, an empty environment, other
+  locales, a moved program, 24 runs at once, and lengths of 20 million digits. Each was planned
+  rightly or refused. With `main.foreign` missing, or Python killed during a run, it says so and
+  prints no plan. The exit codes are then 2, as for bad input, and 101.
+- A named pipe, a slow pipe, closed standard streams, Latin-1 text, and odd file and valve names.
+- Time, with 60 shop lines, a kit of 47 sizes `x3`, and sheets built to slow the list to pull. With up
+  to 64 valves and 500 spares, none took over 0.4 s.
+
+### For the owner to decide
+
+These go on from the five above. Each was seen, and follows NOTES.md.
+
+6. **Should the first pass warn that a gap may be too rough for the shop's steps?** It can't be
+   measured once the shim is out, and that's when he's first asked to.
+
+       clearance i 0.10-0.15mm
+       valve a i shim ? go 0.05mm no-go 0.08mm
+       shop 1.20-3.50mm step 0.05mm
+
+   This says "Measure again: nothing", and to pull a. If its shim is 2.73mm, the second pass leaves
+   it unsolved and asks for "a reading within 0.05-0.07mm", so the shim and the camshaft have to go
+   back in. The first pass could have known, since its range of "0.05-0.07mm thinner" is narrower than
+   the shop's step. With that clearance and shop, gauges 0.02-0.03mm apart and shims read to 0.01mm,
+   it happened to 164 of 500 engines. With 0.11-0.20mm, it happened to none.
+7. **Should NOT SOLVED say when it's the `within` that rules a size out?**
+
+       clearance i 0.11-0.20mm
+       valve a i shim 2.75mm go 0.04mm no-go 0.10mm
+       shop 1.20-3.50mm step 0.05mm within 0.01mm
+
+   This says "it needs a shim of 2.65-2.68mm, which isn't sold or free". He can see that 2.65mm is
+   sold, so he may take that for a slip and fit one, which could leave a gap of 0.21mm.
