@@ -1,15 +1,7 @@
 # Notes
 
 ## Open questions
-- **What if no shim can be found for a valve whose own is scrap?** The ticket says that a scrap shim
-  always comes out, but rules 2, 3 and 5 allow nothing else in its place. So the valve is reported
-  under NOT SOLVED, in the usual words, and the scrap shim stays until there's one to fit.
-- **Should a scrap valve come first, if there aren't enough shims to go round?** It's taken to count
-  as one valve like any other, and only wins a tie. So it goes without if that solves more valves, or
-  saves a purchase or a swap (rules 3 and 4).
-- **Is `shim ? scrap` allowed?** It's taken to be. Rule 8 keeps the shim in until it's read, so the
-  valve is unsolved and is listed to pull, with the change that it needs. If its gap is in tolerance,
-  that may read "0.00-0.02mm thinner or 0.00-0.05mm thicker".
+None.
 
 ## Rules that must always hold
 1. No physical shim is put in two valves.
@@ -72,6 +64,12 @@
   clearance.
 - A valve whose shim is scrap isn't a good valve, even if its gap is in tolerance. It's only solved by
   another shim, which may be just as thick, and that counts as a swap, and as a purchase if it's bought.
+- A scrap shim with no safe replacement stays in, and its valve is reported under NOT SOLVED.
+- If there aren't enough shims to go round, a scrap valve counts as one like any other, and only wins
+  a tie. So it goes without if that solves more valves, or saves a purchase or a swap.
+- `shim ? scrap` is allowed. The shim stays in until it's read, so the valve is unsolved and is listed
+  to pull like any other. If its gap is in tolerance, the change that it needs may read
+  "0.00-0.02mm thinner or 0.00-0.05mm thicker".
 - "Take out" gives the word after the thickness, as in `2.75mm scrap`.
 - No gain in the lists to measure again and to pull counts on keeping or reusing a scrap shim.
 
