@@ -506,3 +506,39 @@ test "an unread shim may be worth pulling to replace a scrap one" with scenarios
     expect run_command("", input: sheet_text) == CommandResult { stdout }
   })
 }
+
+test "a scrap shim that stays in is called scrap, whatever the reason" with scenarios {
+  sheet_text = """
+    clearance i 0.11-0.20mm
+    valve a i shim 2.77mm scrap go 0.13mm no-go 0.20mm
+    valve b i shim ? scrap go 0.13mm no-go 0.15mm
+    valve c i shim 2.60mm scrap go 0.13mm
+    valve d i shim 2.50mm scrap go 0.05mm no-go 0.18mm
+    shop 2.70-3.00mm step 0.05mm
+    """
+
+  stdout = """
+    Swap list: nothing to swap
+
+    Shopping list: nothing to buy
+      Not final: read the shims listed below first.
+
+    NOT SOLVED: 4 valves, left with the same shim
+      a: its gap is 0.13-0.20mm, and it needs a shim of 2.77-2.79mm, which isn't sold or free. The shim in it is scrap
+      b: its gap is 0.13-0.15mm, and its shim hasn't been read. The shim in it is scrap
+      c: the gauges don't give a range for its gap. The shim in it is scrap
+      d: a gap of 0.05-0.18mm with a shim of 2.50mm is too uncertain for any swap. The shim in it is scrap
+
+    Measure again, before you swap or buy:
+      a: a reading within 0.14-0.20mm would solve 1 more valve
+      c: try thicker gauges until one doesn't go in
+
+    Pull and read, once the gaps are measured:
+      b: it needs a shim that's 0.00-0.05mm thinner or 0.00-0.02mm thicker
+
+    """
+
+  with_tool(() => {
+    expect run_command("", input: sheet_text) == CommandResult { exit_code: 1, stdout }
+  })
+}
