@@ -258,6 +258,35 @@ test "the shopping list is final if there's no shim to pull yet" {
   expect printed.ends_with("\n\nPull and read: nothing\n") and not printed.contains("Not final")
 }
 
+// The lines of one list, without its title.
+fn section(printed: Str, title: Str) -> List<Text> {
+  part = printed.split_text("\n\n").first_where(part => part.starts_with(title)) else return []
+  part.lines()[1..].map(line => copy line)
+}
+
+// What one list says after a drawn valve's name.
+fn line_for(printed: Str, title: Str, at: Size) -> Text? {
+  section(printed, title).filter_map(line => copy try line.strip_prefix("  v{at}: ")).first()
+}
+
+test "every scrap shim is called scrap, in the swap list or under NOT SOLVED, and no other is" {
+  var left_count = 0
+  for seed in 0..400 {
+    garage = model.worn_garage(u64(seed), 1 + seed % 5)
+    printed = write(Plan(garage.job()))
+    for at, valve in garage.valves {
+      is_taken_out = section(printed, "Swap list")
+        .any(row => row.starts_with("  v{at} ") and row.contains(" scrap "))
+      is_left_in = line_for(printed, "NOT SOLVED", at) is some(line)
+        and line.ends_with(". The shim in it is scrap")
+      expect (is_taken_out or is_left_in) == valve.is_scrap
+      if is_left_in { left_count += 1 }
+    }
+  }
+
+  expect left_count > 100
+}
+
 fn gain_in_words(fall: Tally) -> Text {
   (solved, unbought, unswapped) = fall
   if solved > 0 { return "solve {solved.with_noun("more valve")}" }
