@@ -19,6 +19,7 @@ None.
     saved a purchase.
 11. A scrap shim is never put in another valve.
 12. I'm never told to leave alone a valve whose shim is scrap.
+13. Every scrap shim is called scrap, in the swap list or under NOT SOLVED.
 
 ## Other rules
 - With no shop line, the shopping list says that it assumed steps of 0.05mm if anything is bought or
@@ -71,6 +72,7 @@ None.
   to pull like any other. If its gap is in tolerance, the change that it needs may read
   "0.00-0.02mm thinner or 0.00-0.05mm thicker".
 - "Take out" gives the word after the thickness, as in `2.75mm scrap`.
+- Under NOT SOLVED, a scrap valve's line ends with ". The shim in it is scrap", whatever its reason.
 - No gain in the lists to measure again and to pull counts on keeping or reusing a scrap shim.
 
 ### Unread shims

@@ -99,9 +99,9 @@ shim from another valve or a new one, which may be just as thick. "Take out" sho
       Valve  Gap now      Take out      Put in  From  Gap after
       1a     0.13-0.18mm  2.75mm scrap  2.75mm  shop  0.13-0.18mm
 
-If the plan has no safe shim for that valve, it's listed under NOT SOLVED, and **the scrap shim is
-still in it.** So is one that you wrote as `shim ? scrap`, until you've read it, since its thickness
-decides its replacement's.
+If the plan has no safe shim for that valve, it's listed under NOT SOLVED, and its line ends with
+**"The shim in it is scrap".** The same goes for one that you wrote as `shim ? scrap`, until you've
+read it, since its thickness decides its replacement's.
 
 ## The sheet
 

@@ -436,7 +436,7 @@ test "a scrap shim with no replacement is reported, and never left alone" with s
     Shopping list: nothing to buy
 
     NOT SOLVED: 1 valve, left with the same shim
-      1a: its gap is 0.13-0.18mm, and it needs a shim of 2.73-2.77mm, which isn't sold or free
+      1a: its gap is 0.13-0.18mm, and it needs a shim of 2.73-2.77mm, which isn't sold or free. The shim in it is scrap
 
     Measure again: nothing
 

@@ -83,7 +83,9 @@ fn shopping_list(plan: Plan, is_final: Bool) -> Text {
 fn unsolved_list(plan: Plan) -> Text {
   var lines = ""
   for at, valve in plan.job.valves {
-    if plan.choices[at] is :unsolved { lines.add("  {valve.name}: {why_unsolved(valve)}\n") }
+    if plan.choices[at] is not :unsolved { continue }
+    ending = if valve.is_scrap { ". The shim in it is scrap" } else { "" }
+    lines.add("  {valve.name}: {why_unsolved(valve)}{ending}\n")
   }
 
   if lines.is_empty() { return "" }

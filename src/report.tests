@@ -231,13 +231,13 @@ test "an unread scrap shim is unsolved, and is pulled even if its gap is in tole
         Not final: read the shims listed below first.
 
       NOT SOLVED: 7 valves, left with the same shim
-        a: its gap is 0.12-0.17mm, and its shim hasn't been read
-        b: its gap is 0.10-0.15mm, and its shim hasn't been read
-        c: its gap is 0.15-0.20mm, and its shim hasn't been read
-        d: its gap is 0.10-0.20mm, and its shim hasn't been read
-        e: its gap is 0.08-0.13mm, and its shim hasn't been read
-        f: its gap is 0.08-0.20mm, and its shim hasn't been read
-        g: its gap is 0.13-0.15mm, and its shim hasn't been read
+        a: its gap is 0.12-0.17mm, and its shim hasn't been read. The shim in it is scrap
+        b: its gap is 0.10-0.15mm, and its shim hasn't been read. The shim in it is scrap
+        c: its gap is 0.15-0.20mm, and its shim hasn't been read. The shim in it is scrap
+        d: its gap is 0.10-0.20mm, and its shim hasn't been read. The shim in it is scrap
+        e: its gap is 0.08-0.13mm, and its shim hasn't been read. The shim in it is scrap
+        f: its gap is 0.08-0.20mm, and its shim hasn't been read. The shim in it is scrap
+        g: its gap is 0.13-0.15mm, and its shim hasn't been read. The shim in it is scrap
 
       Measure again, before you swap or buy:
         f: get its gauges within 0.10mm of each other before you pull its shim
