@@ -542,3 +542,80 @@ test "a scrap shim that stays in is called scrap, whatever the reason" with scen
     expect run_command("", input: sheet_text) == CommandResult { exit_code: 1, stdout }
   })
 }
+
+test "a gap that may be too rough for the shop is measured before its shim is pulled"
+    with scenarios {
+  sheet_text = """
+    clearance i 0.10-0.15mm
+    clearance e 0.21-0.29mm
+    valve a i shim ? go 0.05mm no-go 0.08mm
+    valve b i shim ? go 0.08mm no-go 0.13mm
+    valve c i shim ? go 0.10mm no-go 0.13mm
+    valve d e shim ? go 0.15mm no-go 0.18mm
+    valve f e shim ? scrap go 0.23mm no-go 0.28mm
+    """
+
+  stdout = """
+    Swap list: nothing to swap
+      Leave alone: c
+
+    Shopping list: nothing to buy
+      This assumes steps of 0.05mm. Add a shop line to the sheet for other sizes.
+      Not final: read the shims listed below first.
+
+    NOT SOLVED: 4 valves, left with the same shim
+      a: its gap is 0.05-0.08mm, and its shim hasn't been read
+      b: its gap is 0.08-0.13mm, and its shim hasn't been read
+      d: its gap is 0.15-0.18mm, and its shim hasn't been read
+      f: its gap is 0.23-0.28mm, and its shim hasn't been read. The shim in it is scrap
+
+    Measure again, before you swap or buy:
+      a: measure it as closely as you can before you pull its shim, or the shop may have no size for it
+      b: a reading within 0.10-0.13mm would solve 1 more valve
+      f: measure it as closely as you can before you pull its shim, or the shop may have no size for it
+
+    Pull and read, once the gaps are measured:
+      a: it needs a shim that's 0.05-0.07mm thinner
+      b: it needs a shim that's 0.02mm thinner
+      d: it needs a shim that's 0.06-0.11mm thinner
+      f: it needs a shim that's 0.00-0.01mm thinner or 0.00-0.02mm thicker
+
+    """
+
+  with_tool(() => {
+    expect run_command("", input: sheet_text) == CommandResult { exit_code: 1, stdout }
+  })
+}
+
+test "a gap may be too rough if it is for every shop line, with its within" with scenarios {
+  sheet_text = """
+    clearance i 0.11-0.20mm
+    valve a i shim ? go 0.05mm no-go 0.08mm
+    valve b i shim ? go 0.23mm no-go 0.25mm
+    shop 1.20-3.50mm step 0.10mm
+    shop 1.20-3.50mm step 0.05mm within 0.01mm
+    """
+
+  stdout = """
+    Swap list: nothing to swap
+
+    Shopping list: nothing to buy
+      Not final: read the shims listed below first.
+
+    NOT SOLVED: 2 valves, left with the same shim
+      a: its gap is 0.05-0.08mm, and its shim hasn't been read
+      b: its gap is 0.23-0.25mm, and its shim hasn't been read
+
+    Measure again, before you swap or buy:
+      a: measure it as closely as you can before you pull its shim, or the shop may have no size for it
+
+    Pull and read, once the gaps are measured:
+      a: it needs a shim that's 0.06-0.12mm thinner
+      b: it needs a shim that's 0.05-0.12mm thicker
+
+    """
+
+  with_tool(() => {
+    expect run_command("", input: sheet_text) == CommandResult { exit_code: 1, stdout }
+  })
+}
