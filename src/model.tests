@@ -186,6 +186,21 @@ fn Garage.on_sale(self) -> List<Range> {
   shims
 }
 
+// Whether the shop would have a safe size, if a valve's unread shim was exactly this thick.
+pub fn Garage.has_size_if_read(self, at: Size, thickness: Int) -> Bool {
+  valve = ModelValve { ..@valves[at], shim: Range { low: thickness, high: thickness } }
+  @on_sale().any(shim => valve.is_good_with(shim))
+}
+
+// Whether a valve's range of changes is narrower than the step plus twice the `within` on every
+// shop line, or than 0.05mm if there's none.
+pub fn Garage.is_too_rough(self, at: Size) -> Bool {
+  valve = @valves[at]
+  width = (valve.clearance.high - valve.clearance.low) - (valve.no_go.high - valve.go.low)
+  if @shop.is_empty() { return width < 5 * hundredth }
+  @shop.all(line => width < line.step + 2 * line.error.low)
+}
+
 // The fewest unsolved valves, then the fewest purchases, then the fewest valves disturbed.
 pub fn Garage.best_score(self) -> Tally { @best_outcome().0 }
 

@@ -1,5 +1,5 @@
 import random
-import ./model { Garage, Tally, nanometers, no_gain }
+import ./model { Garage, Tally, hundredth, nanometers, no_gain }
 import ./sheet
 
 fn report_for(lines: Str) -> Text { write(Plan(sheet.read("clearance c 0.10-0.20mm\n{lines}"))) }
@@ -285,6 +285,50 @@ test "every scrap shim is called scrap, in the swap list or under NOT SOLVED, an
   }
 
   expect left_count > 100
+}
+
+fn is_unsolved_and_pulled(printed: Str, at: Size) -> Bool {
+  line_for(printed, "NOT SOLVED", at) is not none and line_for(printed, "Pull", at) is not none
+}
+
+test "a shim that's pulled with no word about its gap has a size, if the shop's go far enough" {
+  var pulled_count = 0
+  for seed in 0..600 {
+    var garage = model.worn_garage(u64(seed), 1 + seed % 4)
+    for edit line in garage.shop { line.sizes.high = 127 * 25_400 }
+    printed = write(Plan(garage.job()))
+    for at in 0..garage.valves.size {
+      if not is_unsolved_and_pulled(printed, at) { continue }
+      if line_for(printed, "Measure again", at) is not none { continue }
+      for thickness in 290 * hundredth..300 * hundredth by hundredth / 10 {
+        expect garage.has_size_if_read(at, thickness)
+      }
+
+      pulled_count += 1
+    }
+  }
+
+  expect pulled_count > 10
+}
+
+test "only a gap that's too rough for the shop is measured closely, unless it has another line" {
+  var asked_count = 0
+  for seed in 0..600 {
+    var garage = model.worn_garage(u64(seed), 1 + seed % 4)
+    if seed % 5 == 0 { garage.shop = [] }
+    printed = write(Plan(garage.job()))
+    for at in 0..garage.valves.size {
+      is_asked = line_for(printed, "Measure again", at) is some(line)
+        and line.starts_with("measure it as closely as you can")
+      expect is_asked
+        == (is_unsolved_and_pulled(printed, at)
+          and garage.is_too_rough(at)
+          and garage.best_reading(at).0 == no_gain)
+      if is_asked { asked_count += 1 }
+    }
+  }
+
+  expect asked_count > 30
 }
 
 fn gain_in_words(fall: Tally) -> Text {
