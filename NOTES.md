@@ -80,6 +80,9 @@ None.
   the shim isn't scrap, and is otherwise unsolved.
 - If an unread valve's gap is a wider range than its clearance, its line to measure again always
   asks for gauges within the clearance's width of each other, and it isn't listed to pull.
+- An unsolved valve that's listed to pull is also listed to measure "as closely as you can", if its
+  exact range of changes is narrower than the step plus twice the `within` on every shop line, or than
+  0.05mm with none. If it has another line to measure again, that one is kept instead.
 - "Pull and read" is the last section of any sheet with an unread shim. In the sheet's order, it
   lists:
   - A valve that's out of tolerance or whose shim is scrap, with a gap range no wider than its

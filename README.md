@@ -68,6 +68,11 @@ The plan leaves unread shims where they are, and ends with the ones that are wor
 
 Take any new readings of the gaps now, since you can't once the shims are out.
 
+For that reason, an unsolved valve's line may say "measure it as closely as you can before you pull
+its shim". That means its range of "thinner" or "thicker" is narrower than the step plus twice the
+`within` on every shop line, or than 0.05mm with none, so the shop may have no size for it. This rule
+ignores the spares, where the shop's sizes end, and doubt in reading the shim.
+
 **Then** pull the shims that are listed, write each thickness in place of its `?`, and run it again.
 In examples/second-pass.txt, 1b turned out to be 2.60mm and 2b 2.68mm, and 2a is never pulled:
 

@@ -125,6 +125,7 @@ test "a shim isn't pulled until its gap is known well enough" with scenarios {
     Measure again, before you swap or buy:
       a: get its gauges within 0.09mm of each other before you pull its shim
       b: no gauge went in. If not even the thinnest does, measure with a thinner shim
+      c: measure it as closely as you can before you pull its shim, or the shop may have no size for it
 
     Pull and read, once the gaps are measured:
       c: it needs a shim that's 0.14mm thicker

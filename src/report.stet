@@ -128,11 +128,18 @@ fn recheck_advice(plan: Plan, at: Size) -> Text? {
       "get its gauges within {limit} of each other before you pull its shim"
     }
     :between(gap) => {
-      chance = try recheck.best_chance(plan, at)
+      chance = recheck.best_chance(plan, at) else return advice_before_pulling(plan.job, valve)
       range = Lengths.show(chance.gap, gap.unit, :inward)
       "a reading within {range} would {gain_text(chance.gain)}"
     }
   }
+}
+
+// Once an unsolved valve's shim is out, it's too late to find that the shop needs a closer reading.
+fn advice_before_pulling(job: Job, valve: Valve) -> Text? {
+  if valve.shim is not none or valve.is_good() { return none }
+  if not shop.is_too_coarse(job.shop, try valve.changes()) { return none }
+  "measure it as closely as you can before you pull its shim, or the shop may have no size for it"
 }
 
 fn pull_list(job: Job, lines: Str) -> Text {

@@ -184,6 +184,7 @@ test "an unread valve whose gap is wider than its clearance has to be narrowed f
         b: get its gauges within 0.10mm of each other before you pull its shim
         c: get its gauges within 0.004in of each other before you pull its shim
         d: a reading within 0.10-0.15mm would solve 1 more valve
+        e: measure it as closely as you can before you pull its shim, or the shop may have no size for it
         f: try thicker gauges until one doesn't go in
 
       """)
@@ -240,6 +241,7 @@ test "an unread scrap shim is unsolved, and is pulled even if its gap is in tole
         g: its gap is 0.13-0.15mm, and its shim hasn't been read. The shim in it is scrap
 
       Measure again, before you swap or buy:
+        d: measure it as closely as you can before you pull its shim, or the shop may have no size for it
         f: get its gauges within 0.10mm of each other before you pull its shim
 
       Pull and read, once the gaps are measured:

@@ -101,6 +101,29 @@ pub spec fn Sizes.can_replace(self, own: Mm, changes: Span) -> Bool {
   any shim: NewShim { @has(shim) and replaces(shim.thickness(), own, changes) }
 }
 
+// Whether this line can replace every thickness, as far as its sizes go.
+pub spec fn Sizes.leaves_no_hole(self, changes: Span) -> Bool {
+  every own: Mm {
+    if @thinnest <= own + changes.low and own + changes.high <= @thickest {
+      @can_replace(own, changes)
+    }
+  }
+}
+
+// Whether a thickness could fall between two sizes on every line, so that none is sure to be
+// thicker by one of `changes`. It ignores where the sizes end.
+pub fn is_too_coarse(shop: [Sizes], changes: Span) -> Bool {
+  claim result or any sizes in shop { sizes.leaves_no_hole(changes) }
+
+  prove every sizes in shop {
+    if sizes.step + sizes.error * 2 <= changes.high - changes.low { sizes.leaves_no_hole(changes) }
+  } by {
+    fine_line_leaves_no_hole(sizes, changes)
+  }
+
+  shop.all(sizes => changes.high - changes.low < sizes.step + sizes.error * 2)
+}
+
 // The thicknesses within `range` that have a replacement on this line: a shim that's sure to be
 // thicker by one of `changes`.
 pub fn Sizes.replaceable(self, range: Span, changes: Span) -> List<Span> {

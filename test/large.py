@@ -274,6 +274,15 @@ def is_too_wide_to_pull(valve):
     return valve.shim == "?" and gap is not None and gap[1] - gap[0] > high - low
 
 
+def is_too_rough_for_shop(sheet, valve):
+    gap, (low, high) = gap_after(valve), ends(CLEARANCES[valve.kind])
+    if valve.shim != "?" or gap is None or is_good(valve):
+        return False
+    width = (high - low) - (gap[1] - gap[0])
+    lines = sheet.shop or USUAL_SHOP
+    return all(width < ends(step)[0] + 2 * ends(within or "0mm")[0] for _, step, within in lines)
+
+
 def measure_again(sheet, printed, score):
     """Takes each reading that's asked for, and checks that it gains what was promised."""
     advice = dict(re.findall(r"^  (\w+): (.*)", section(printed, "Measure again"), re.MULTILINE))
@@ -286,7 +295,9 @@ def measure_again(sheet, printed, score):
 
         promise = re.fullmatch(r"a reading within (\S+)-(\S+)(mm|in) would (.+?)s?", line)
         if not promise:
-            assert (name in advice) == (gap_after(valve) is None)
+            is_rough = is_too_rough_for_shop(sheet, valve)
+            assert (name in advice) == (gap_after(valve) is None or is_rough)
+            assert line.startswith("measure it as closely as you can") == is_rough
             continue
 
         low, high, unit, gain = promise.groups()

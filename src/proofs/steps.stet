@@ -40,3 +40,18 @@ proof fn sizes_are_steps(sizes: Sizes, changes: Span) {
     }
   }
 }
+
+// The first size that's thick enough is less than a step too thick.
+proof fn fine_line_leaves_no_hole(sizes: Sizes, changes: Span) {
+  require sizes.step + sizes.error * 2 <= changes.high - changes.low
+  claim sizes.leaves_no_hole(changes)
+
+  prove every own: Mm {
+    if sizes.thinnest <= own + changes.low and own + changes.high <= sizes.thickest {
+      sizes.can_replace(own, changes)
+    }
+  } by {
+    least = own.units + changes.low.units + sizes.error.units - sizes.thinnest.units
+    every_step_is_sold(sizes, least.ceil_div(sizes.step.units), own, changes)
+  }
+}
