@@ -620,3 +620,73 @@ test "a gap may be too rough if it is for every shop line, with its within" with
     expect run_command("", input: sheet_text) == CommandResult { exit_code: 1, stdout }
   })
 }
+
+test "a reading whose saving could leave a scrap shim in says so" with scenarios {
+  sheet_text = """
+    clearance i 0.11-0.20mm
+    valve s i shim 2.73mm scrap go 0.11mm no-go 0.18mm
+    valve x i shim 2.78mm go 0.06mm no-go 0.13mm
+    valve g i shim 2.72mm go 0.15mm no-go 0.18mm
+    """
+
+  stdout = """
+    Swap list: 2 of 3 valves
+      Valve  Gap now      Take out      Put in  From     Gap after
+      s      0.11-0.18mm  2.73mm scrap  2.72mm  valve g  0.12-0.19mm
+      g      0.15-0.18mm  2.72mm        2.75mm  shop     0.12-0.15mm
+
+    Shopping list: 1 shim
+      1 x 2.75mm for g
+      This assumes steps of 0.05mm. Add a shop line to the sheet for other sizes.
+
+    NOT SOLVED: 1 valve, left with the same shim
+      x: its gap is 0.06-0.13mm, and it needs a shim of 2.71-2.73mm, which isn't sold or free
+
+    Measure again, before you swap or buy:
+      s: a reading within 0.11-0.17mm would solve 1 more valve
+      x: a reading within 0.06-0.12mm would solve 1 more valve
+      g: a reading within 0.17-0.18mm would save 1 purchase, but could leave a scrap shim in
+
+    """
+
+  with_tool(() => {
+    expect run_command("", input: sheet_text) == CommandResult { exit_code: 1, stdout }
+  })
+}
+
+test "a thickness whose saving could leave a scrap shim in says so" with scenarios {
+  sheet_text = """
+    clearance i 0.11-0.20mm
+    valve s i shim 2.73mm scrap go 0.11mm no-go 0.18mm
+    valve x i shim 2.76mm go 0.03mm no-go 0.05mm
+    valve g i shim 2.72mm go 0.15mm no-go 0.18mm
+    valve d i shim ? go 0.15mm no-go 0.18mm
+    shop 2.75-3.00mm step 0.05mm
+    """
+
+  stdout = """
+    Swap list: 2 of 4 valves
+      Valve  Gap now      Take out      Put in  From     Gap after
+      s      0.11-0.18mm  2.73mm scrap  2.72mm  valve g  0.12-0.19mm
+      g      0.15-0.18mm  2.72mm        2.75mm  shop     0.12-0.15mm
+      Leave alone: d
+
+    Shopping list: 1 shim
+      1 x 2.75mm for g
+      Not final: read the shims listed below first.
+
+    NOT SOLVED: 1 valve, left with the same shim
+      x: its gap is 0.03-0.05mm, and it needs a shim of 2.61-2.68mm, which isn't sold or free
+
+    Measure again, before you swap or buy:
+      s: a reading within 0.13-0.18mm would save 1 swap
+
+    Pull and read, once the gaps are measured:
+      d: a shim of 2.68mm would save 1 purchase, but could leave a scrap shim in
+
+    """
+
+  with_tool(() => {
+    expect run_command("", input: sheet_text) == CommandResult { exit_code: 1, stdout }
+  })
+}
