@@ -119,6 +119,61 @@ pub fn worn_garage(seed: u64, valve_count: Size) -> Garage {
   garage
 }
 
+// Few drawn garages could have more scrap left in once their first valve is better known. So this
+// finds one, and walks on from it by small changes. It turns back from a garage that couldn't, but
+// returns that one too.
+pub fn risky_garages(count: Size, is_first_unread: Bool) -> List<Garage> {
+  var rng = random.new(2), garages = List<Garage>(), last_risky: Garage? = none
+  while garages.size < count {
+    other = worn_garage(u64(rng.below(1 << 40)), 4)
+    var garage = if last_risky is some(last) { nudged(edit rng, last, other) } else { other }
+    if is_first_unread { garage.valves[0].shim = none }
+    if garage.is_risky() { last_risky = garage }
+    if last_risky is not none { garages.push(garage) }
+  }
+
+  garages
+}
+
+// Moves one length a little, or takes one part from another garage.
+fn nudged(edit rng: random.Rng, take garage: Garage, other: Garage) -> Garage {
+  shift = [-2, -1, 1, 2][rng.below(4)] * hundredth / 2
+  edit valve = garage.valves[rng.below(garage.valves.size)]
+  match rng.below(8) {
+    0 | 1 => valve.go = valve.go.moved(shift)
+    2 | 3 => valve.no_go = valve.no_go.moved(shift)
+    4 => valve.shim = valve.shim?.moved(shift)
+    5 => valve = other.valves[0]
+    6 => garage.spares = other.spares
+    else => garage.shop = other.shop
+  }
+
+  garage
+}
+
+fn Range.moved(self, shift: Int) -> Range {
+  if @low + shift < 0 { self } else { Range { low: @low + shift, high: @high + shift } }
+}
+
+// Whether more scrap is left in after one of a few narrow readings of the first valve, or one of a
+// few thicknesses if its shim is unread.
+fn Garage.is_risky(self) -> Bool {
+  (valve, ((unsolved, _, _), scrap)) = (@valves[0], @best_outcome())
+  if scrap == unsolved or (valve.shim is none and not valve.is_good()) { return false }
+  var probes = List<ModelValve>()
+  if valve.shim is none {
+    for thickness in 255..285 {
+      probes.push(ModelValve { ..valve, shim: hundredths_range(thickness, thickness) })
+    }
+  } else {
+    for low in valve.go.low..valve.no_go.high by hundredth {
+      probes.push(valve.reading(low, low + grain))
+    }
+  }
+
+  probes.any(probe => @with_valve(0, probe).best_outcome().1 > scrap)
+}
+
 // A third of the time, this rounds both ends down to half a thou.
 fn in_either_unit(edit rng: random.Rng, range: Range) -> Range {
   if rng.below(3) > 0 { return range }
@@ -254,12 +309,16 @@ pub fn Garage.gain_if_read(self, at: Size, thickness: Int) -> Tally {
   @gain_with(at, ModelValve { ..@valves[at], shim: Range { low: thickness, high: thickness } })
 }
 
+fn Garage.with_valve(self, at: Size, valve: ModelValve) -> Garage {
+  var changed = copy self
+  changed.valves[at] = valve
+  changed
+}
+
 // How far the first count to change would fall, if one valve turned out to be like this. The other
 // counts are 0.
 fn Garage.gain_with(self, at: Size, valve: ModelValve) -> Tally {
-  var changed = copy self
-  changed.valves[at] = valve
-  (now, later) = (@best_score(), changed.best_score())
+  (now, later) = (@best_score(), @with_valve(at, valve).best_score())
   falls = [(now.0 - later.0, 0, 0), (0, now.1 - later.1, 0), (0, 0, now.2 - later.2)]
   falls.first_where(fall => fall != no_gain) else no_gain
 }
@@ -274,6 +333,35 @@ pub fn Garage.best_reading(self, at: Size) -> (Tally, Int) {
   }
 
   best
+}
+
+// How many scrap shims the plan leaves in, for every reading from `low` to `high`.
+pub fn Garage.scrap_left_by_readings(self, at: Size, low: Int, high: Int) -> List<Int> {
+  edges = [low] + @edges(at).filter(edge => low < edge < high) + [high]
+  var counts = List<Int>()
+  for index, to in edges {
+    for from in edges[..index] {
+      counts.push(@with_valve(at, @valves[at].reading(from, to)).best_outcome().1)
+    }
+  }
+
+  counts
+}
+
+// The same for every exact thickness of a valve's unread shim, from `low` to `high`.
+pub fn Garage.scrap_left_by_thicknesses(self, at: Size, low: Int, high: Int) -> List<Int> {
+  shims = @shims().filter_map(shim => shim) + @on_sale()
+  var counts = List<Int>(), suited_before = List<Bool>()
+  for thickness in low..=high by grain / 10 {
+    own = Range { low: thickness, high: thickness }
+    valve = ModelValve { ..@valves[at], shim: own }
+    suited =
+      shims.map(shim => valve.is_good_with(shim)) + @valves.map(other => other.is_good_with(own))
+    if suited != suited_before { counts.push(@with_valve(at, valve).best_outcome().1) }
+    suited_before = suited
+  }
+
+  counts
 }
 
 // The ends of a valve's gap, and each width between them at which anything starts or stops suiting

@@ -394,6 +394,49 @@ test "each printed thickness gives the printed gain in the model, though inches 
   expect inch_count > 10
 }
 
+// How many of the lines that name a gain were sure to leave more scrap in, might, and couldn't.
+data Risks { sure: Int = 0, possible: Int = 0, safe: Int = 0 }
+
+// Checks the warning on each line of one list that names a gain.
+fn Risks.check(edit self, garage: Garage, title: Str, scrap_left: fn(Size, Int, Int) -> List<Int>) {
+  printed = write(Plan(garage.job()))
+  left_now = garage.best_outcome().1
+  for at in 0..garage.valves.size {
+    line = line_for(printed, title, at) else continue
+    if not line.contains(" would ") { continue }
+    counts = line.words()
+      .filter(word => word.bytes[0].is_digit() and word.contains("."))
+      .flat_map(word => {
+        range = Lengths.read(word)
+        scrap_left(at, nanometers(range.low), nanometers(range.high))
+      })
+
+    worse = counts.count(count => count > left_now)
+    expect line.ends_with(", but could leave a scrap shim in") == (worse > 0)
+    if worse == 0 { @safe += 1 } else if worse < counts.size { @possible += 1 } else { @sure += 1 }
+  }
+}
+
+test "a line to measure again warns just if some reading that it names leaves more scrap in" {
+  set_time_limit(120s)
+  var risks = Risks {}
+  for garage in model.risky_garages(1000, is_first_unread: false) {
+    risks.check(garage, "Measure", (at, low, high) => garage.scrap_left_by_readings(at, low, high))
+  }
+
+  expect risks.sure > 100 and risks.possible > 20 and risks.safe > 100
+}
+
+test "a line to pull warns just if some thickness that it names leaves more scrap in" {
+  set_time_limit(120s)
+  var risks = Risks {}
+  for garage in model.risky_garages(1000, is_first_unread: true) {
+    risks.check(garage, "Pull", (at, low, high) => garage.scrap_left_by_thicknesses(at, low, high))
+  }
+
+  expect risks.sure > 50 and risks.possible > 0 and risks.safe > 100
+}
+
 // Each end of Length's range, the smallest step in each unit, and some ordinary values.
 table Extreme | text: Str {
   zero        | "0mm"
