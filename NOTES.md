@@ -20,6 +20,7 @@ None.
 11. A scrap shim is never put in another valve.
 12. I'm never told to leave alone a valve whose shim is scrap.
 13. Every scrap shim is called scrap, in the swap list or under NOT SOLVED.
+14. A gain that's promised with no warning never leaves more scrap shims in.
 
 ## Other rules
 - With no shop line, the shopping list says that it assumed steps of 0.05mm if anything is bought or
@@ -73,7 +74,12 @@ None.
   "0.00-0.02mm thinner or 0.00-0.05mm thicker".
 - "Take out" gives the word after the thickness, as in `2.75mm scrap`.
 - Under NOT SOLVED, a scrap valve's line ends with ". The shim in it is scrap", whatever its reason.
-- No gain in the lists to measure again and to pull counts on keeping or reusing a scrap shim.
+- No gain in the lists to measure again and to pull counts on reusing a scrap shim, or on calling its
+  valve good. But a gain may come from solving another valve in that one's place. Its line ends with
+  ", but could leave a scrap shim in", exactly when some reading or exact thickness that it names gives
+  a plan that leaves more scrap shims in than the printed plan does.
+- That warning goes by the range as it's printed, so a length that was rounded out of it doesn't
+  count. It also goes by how many scrap shims stay in, and not by which.
 
 ### Unread shims
 - `?` is only accepted as a valve's shim. Such a valve is left alone if its gap is in tolerance and

@@ -108,6 +108,12 @@ If the plan has no safe shim for that valve, it's listed under NOT SOLVED, and i
 **"The shim in it is scrap".** The same goes for one that you wrote as `shim ? scrap`, until you've
 read it, since its thickness decides its replacement's.
 
+If there aren't enough shims to go round, a new reading can give a better plan that solves another
+valve in place of a scrap one. A line to measure again or to pull warns you if any reading or
+thickness that it names would leave more scrap shims in than the printed plan does:
+
+    g: a reading within 0.17-0.18mm would save 1 purchase, but could leave a scrap shim in
+
 ## The sheet
 
     clearance intake 0.11-0.20mm    # a name, and the permitted range
@@ -167,8 +173,8 @@ stop without printing a plan.
 
 **What those rules don't promise**
 - That a scrap shim comes out whenever it could. If there aren't enough shims to go round, its valve
-  counts like any other. So the plan may leave it unsolved to save a purchase or a swap, and a named
-  gain may depend on leaving it unsolved.
+  counts like any other. So the plan may leave it unsolved to save a purchase or a swap, and a gain
+  that's named with a warning may depend on leaving it unsolved.
 - Anything about two new readings together, or a reading that falls outside the old gap.
 - The full gain from a shim that's read with doubt, such as 2.68+-0.005mm.
 

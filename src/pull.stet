@@ -241,7 +241,7 @@ fn refills_that_reach(plan: Plan, trade: Trade, refills: [Choice], target: Gain)
 }
 
 // Whether this is the valve's choice already, or a shim that the plan leaves over.
-fn could_stand_in(choices: [Choice], at: Size, refill: Choice) -> Bool {
+pub fn could_stand_in(choices: [Choice], at: Size, refill: Choice) -> Bool {
   require at < choices.size
   claim result
     == (refill == choices[at] or (refill is :reuse(number) and is_left_over(choices, number)))

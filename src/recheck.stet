@@ -30,7 +30,7 @@ pub fn gain(before: Score, after: Score) -> Gain {
 pub data Chance { gap: Span, gain: Gain }
 
 // A choice that isn't safe yet, but would be if a new reading lay within `gap`.
-data Hope { choice: Choice, gap: Span }
+pub data Hope { choice: Choice, gap: Span }
 
 // Whether `later` is the same job, except that one valve has new gauges, which put its gap
 // somewhere in `range`.
@@ -144,7 +144,7 @@ fn score_with(job: Job, at: Size, hopes: [Hope]) -> Score {
   score(choices)
 }
 
-fn hopes_for(job: Job, at: Size) -> List<Hope> {
+pub fn hopes_for(job: Job, at: Size) -> List<Hope> {
   require at < job.valves.size
   claim every hope in result { is_real(job, at, hope) }
   claim every choice: Choice { foresees(job, at, result, choice) }

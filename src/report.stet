@@ -5,6 +5,7 @@ import ./lengths { Lengths, Measurement, Span }
 import ./plan { Plan }
 import ./pull
 import ./recheck { Gain }
+import ./scrap
 import ./shop { NewShim, usual_sizes }
 import ./valve { Valve }
 
@@ -130,7 +131,8 @@ fn recheck_advice(plan: Plan, at: Size) -> Text? {
     :between(gap) => {
       chance = recheck.best_chance(plan, at) else return advice_before_pulling(plan.job, valve)
       range = Lengths.show(chance.gap, gap.unit, :inward)
-      "a reading within {range} would {gain_text(chance.gain)}"
+      is_risky = scrap.is_at_stake(plan) and scrap.some_reading_leaves_more(plan, at, named(range))
+      "a reading within {range} would {promise_text(chance.gain, is_risky)}"
     }
   }
 }
@@ -154,7 +156,9 @@ fn pull_advice(plan: Plan, at: Size) -> Text? {
   if valve.is_good() {
     prospect = try pull.best_prospect(plan, at)
     thicknesses = prospect.thicknesses.map(range => aim_text(valve, range))
-    return "a shim of {thicknesses.join(" or ")} would {gain_text(prospect.gain)}"
+    is_risky = scrap.is_at_stake(plan)
+      and scrap.some_thickness_leaves_more(plan, at, thicknesses.map(range => named(range)))
+    return "a shim of {thicknesses.join(" or ")} would {promise_text(prospect.gain, is_risky)}"
   }
 
   "it needs a shim that's {changes_text(valve, try valve.changes())}"
@@ -179,6 +183,15 @@ fn advice_lines(job: Job, advise: fn(Size) -> Text?) -> Text {
   }
 
   lines
+}
+
+// The lengths that a printed range names, which are fewer than the exact one's if it was rounded.
+fn named(range: Str) -> Span {
+  (Lengths.read(range) catch _ { panic("a range that's shown can be read") }).span()
+}
+
+fn promise_text(gain: Gain, could_leave_scrap: Bool) -> Text {
+  gain_text(gain) + if could_leave_scrap { ", but could leave a scrap shim in" } else { "" }
 }
 
 fn gain_text(gain: Gain) -> Text {

@@ -394,6 +394,24 @@ test "each printed thickness gives the printed gain in the model, though inches 
   expect inch_count > 10
 }
 
+test "a reading that's rounded out of the named range brings no warning" {
+  // From 0.16mm, g can take h's shim. From 0.1705mm it can take x's, and x then gets g's, not s.
+  (no_go, line) = each(
+    ("0.171mm", "0.0063-0.0067in would save 1 purchase"),
+    ("0.173mm", "0.0063-0.0068in would save 1 purchase, but could leave a scrap shim in"),
+  )
+
+  expect report_for("""
+    clearance i 0.11-0.20mm
+    valve s i shim 2.73mm scrap go 0.11mm no-go 0.18mm
+    valve x i shim 2.7805mm go 0.06mm no-go 0.13mm
+    valve g i shim 2.72mm go 0.006in no-go {no_go}
+    valve h i shim 2.77mm go 0.18mm no-go 0.20mm
+    spares 2.83mm
+    """)
+    .contains("  g: a reading within {line}\n")
+}
+
 // How many of the lines that name a gain were sure to leave more scrap in, might, and couldn't.
 data Risks { sure: Int = 0, possible: Int = 0, safe: Int = 0 }
 
