@@ -690,3 +690,37 @@ test "a thickness whose saving could leave a scrap shim in says so" with scenari
     expect run_command("", input: sheet_text) == CommandResult { exit_code: 1, stdout }
   })
 }
+
+test "a size that's on sale, and ruled out by its within, isn't just called unsold" with scenarios {
+  sheet_text = """
+    clearance i 0.11-0.20mm
+    valve a i shim 2.75mm go 0.04mm no-go 0.10mm
+    valve b i shim 2.40mm scrap go 0.11mm no-go 0.18mm
+    valve c i shim 3.08mm go 0.03mm no-go 0.10mm
+    valve d i shim 1.92mm go 0.03mm no-go 0.10mm
+    shop 1.20-3.50mm step 0.05mm within 0.01mm
+    """
+
+  stdout = """
+    Swap list: nothing to swap
+
+    Shopping list: nothing to buy
+
+    NOT SOLVED: 4 valves, left with the same shim
+      a: its gap is 0.04-0.10mm, and it needs a shim of 2.65-2.68mm, which isn't sold or free. The shop's sizes in that range aren't exact enough
+      b: its gap is 0.11-0.18mm, and it needs a shim of 2.38-2.40mm, which isn't sold or free. The shop's sizes in that range aren't exact enough. The shim in it is scrap
+      c: its gap is 0.03-0.10mm, and it needs a shim of 2.98-3.00mm, which isn't sold or free. The shop's sizes in that range aren't exact enough
+      d: its gap is 0.03-0.10mm, and it needs a shim of 1.82-1.84mm, which isn't sold or free
+
+    Measure again, before you swap or buy:
+      a: a reading within 0.04-0.09mm would solve 1 more valve
+      b: a reading within 0.12-0.18mm would solve 1 more valve
+      c: a reading within 0.04-0.10mm would solve 1 more valve
+      d: a reading within 0.05-0.10mm would solve 1 more valve
+
+    """
+
+  with_tool(() => {
+    expect run_command("", input: sheet_text) == CommandResult { exit_code: 1, stdout }
+  })
+}
