@@ -247,6 +247,14 @@ pub fn Garage.has_size_if_read(self, at: Size, thickness: Int) -> Bool {
   @on_sale().any(shim => valve.is_good_with(shim))
 }
 
+// Whether some size on sale would be safe in a valve, if it was just what's marked on it.
+pub fn Garage.has_marked_size(self, at: Size) -> Bool {
+  @on_sale().any(shim => {
+    size = (shim.low + shim.high) / 2
+    @valves[at].is_good_with(Range { low: size, high: size })
+  })
+}
+
 // Whether a valve's range of changes is narrower than the step plus twice the `within` on every
 // shop line, or than 0.05mm if there's none.
 pub fn Garage.is_too_rough(self, at: Size) -> Bool {

@@ -289,6 +289,23 @@ test "every scrap shim is called scrap, in the swap list or under NOT SOLVED, an
   expect left_count > 100
 }
 
+test "an unsolved valve's line blames the shop's exactness just if a marked size would do" {
+  var blamed_count = 0
+  for seed in 0..800 {
+    garage = model.worn_garage(u64(seed), 1 + seed % 4)
+    printed = write(Plan(garage.job()))
+    for at in 0..garage.valves.size {
+      line = line_for(printed, "NOT SOLVED", at) else continue
+      is_blamed = line.trim_suffix(". The shim in it is scrap")
+        .ends_with("isn't sold or free. The shop's sizes in that range aren't exact enough")
+      expect is_blamed == garage.has_marked_size(at)
+      if is_blamed { blamed_count += 1 }
+    }
+  }
+
+  expect blamed_count > 30
+}
+
 fn is_unsolved_and_pulled(printed: Str, at: Size) -> Bool {
   line_for(printed, "NOT SOLVED", at) is not none and line_for(printed, "Pull", at) is not none
 }
