@@ -36,7 +36,8 @@ None.
 - Inexact gauges that overlap are a snug fit, so `go 0.13+-0.005mm no-go 0.13+-0.005mm` is a gap of
   0.125-0.135mm.
 - The range that an unsolved valve needs has to hold all of a shim's own range, or its `within`. So
-  2.64-2.67mm "isn't sold" by a shop whose 2.65mm is within 0.02mm.
+  2.64-2.67mm "isn't sold" by a shop whose 2.65mm is within 0.02mm. If a marked size is in the
+  exact range, ends included, the line goes on ". The shop's sizes in that range aren't exact enough".
 - Doubt about a shim's thickness doesn't count while it stays in its own valve.
 - The size to buy is the one that leaves the gap nearest the middle of its clearance, and the thinner
   of two that tie.
@@ -73,7 +74,8 @@ None.
   to pull like any other. If its gap is in tolerance, the change that it needs may read
   "0.00-0.02mm thinner or 0.00-0.05mm thicker".
 - "Take out" gives the word after the thickness, as in `2.75mm scrap`.
-- Under NOT SOLVED, a scrap valve's line ends with ". The shim in it is scrap", whatever its reason.
+- Under NOT SOLVED, a scrap valve's line ends with ". The shim in it is scrap", whatever its reason,
+  and after anything about the shop's sizes.
 - No gain in the lists to measure again and to pull counts on reusing a scrap shim, or on calling its
   valve good. But a gain may come from solving another valve in that one's place. Its line ends with
   ", but could leave a scrap shim in", exactly when some reading or exact thickness that it names gives

@@ -129,7 +129,8 @@ thickness that it names would leave more scrap shims in than the printed plan do
 - `spares` lists loose shims, and `x2` after one means that you have two of it.
 - `shop` gives the sizes that you can buy, and `within`, which is optional, how far a new shim may be
   from its size. The sizes themselves can't have `+-`. You can have several shop lines. With none,
-  every multiple of 0.05mm is taken to be on sale.
+  every multiple of 0.05mm is taken to be on sale. If a size is in the range that a valve needs, but
+  its `within` isn't, NOT SOLVED says that the shop's sizes "aren't exact enough". Don't fit one.
 
 ## What's proved, and what isn't
 

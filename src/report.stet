@@ -86,14 +86,14 @@ fn unsolved_list(plan: Plan) -> Text {
   for at, valve in plan.job.valves {
     if plan.choices[at] is not :unsolved { continue }
     ending = if valve.is_scrap { ". The shim in it is scrap" } else { "" }
-    lines.add("  {valve.name}: {why_unsolved(valve)}{ending}\n")
+    lines.add("  {valve.name}: {why_unsolved(plan.job, valve)}{ending}\n")
   }
 
   if lines.is_empty() { return "" }
   "NOT SOLVED: {plan.score().unsolved.with_noun("valve")}, left with the same shim\n{lines}"
 }
 
-fn why_unsolved(valve: Valve) -> Text {
+fn why_unsolved(job: Job, valve: Valve) -> Text {
   if valve.gap() is not :between(_) { return "the gauges don't give a range for its gap" }
   own = valve.shim else return "its gap is {gap_now(valve)}, and its shim hasn't been read"
   needed = valve.needs()
@@ -106,7 +106,9 @@ fn why_unsolved(valve: Valve) -> Text {
   // A thickness can't be negative.
   useful = Span { ..needed, low: max(needed.low, 0) }
   range = Lengths.show(useful, own.thickness.unit, :inward)
-  "its gap is {gap_now(valve)}, and it needs a shim of {range}, which isn't sold or free"
+  why = "its gap is {gap_now(valve)}, and it needs a shim of {range}, which isn't sold or free"
+  if not shop.has_size_in(job.shop, needed) { return why }
+  "{why}. The shop's sizes in that range aren't exact enough"
 }
 
 fn recheck_list(plan: Plan) -> Text {

@@ -92,6 +92,26 @@ pub fn best_within(shop: [Sizes], needed: Span) -> NewShim? {
     .min_by(shim => (off_center(shim.size, needed), shim.size))
 }
 
+// Whether the size that's marked on some shim is in a range, even if the shim itself might not be.
+pub fn has_size_in(shop: [Sizes], range: Span) -> Bool {
+  claim result == any shim: NewShim { is_sold(shop, shim) and range.low <= shim.size <= range.high }
+
+  shop.any(sizes => sizes.has_size_in(range))
+}
+
+fn Sizes.has_size_in(self, range: Span) -> Bool {
+  claim result == any shim: NewShim { @has(shim) and range.low <= shim.size <= range.high }
+
+  exact = Sizes { ..self, error: 0 }
+  prove every shim: NewShim {
+    if @has(shim) { exact.has(NewShim { ..shim, error: 0 }) }
+  }
+
+  shim = exact.best_within(range) else return false
+  prove @has(NewShim { ..shim, error: @error })
+  true
+}
+
 // Whether a shim is sure to be thicker than `own` by one of `changes`.
 pub spec fn replaces(shim: Span, own: Mm, changes: Span) -> Bool {
   own + changes.low <= shim.low and shim.high <= own + changes.high
