@@ -724,3 +724,71 @@ test "a size that's on sale, and ruled out by its within, isn't just called unso
     expect run_command("", input: sheet_text) == CommandResult { exit_code: 1, stdout }
   })
 }
+
+test "the shopping list isn't final while an unread valve has to be measured again" with scenarios {
+  sheet_text = """
+    clearance i 0.11-0.20mm
+    valve a i shim ? go 0.05mm no-go 0.15mm
+    valve b i shim 2.75mm go 0.05mm no-go 0.08mm
+    """
+
+  stdout = """
+    Swap list: 1 of 2 valves
+      Valve  Gap now      Take out  Put in  From  Gap after
+      b      0.05-0.08mm  2.75mm    2.65mm  shop  0.15-0.18mm
+
+    Shopping list: 1 shim
+      1 x 2.65mm for b
+      This assumes steps of 0.05mm. Add a shop line to the sheet for other sizes.
+      Not final: measure the gaps listed below first.
+
+    NOT SOLVED: 1 valve, left with the same shim
+      a: its gap is 0.05-0.15mm, and its shim hasn't been read
+
+    Measure again, before you swap or buy:
+      a: get its gauges within 0.09mm of each other before you pull its shim
+
+    Pull and read: nothing
+
+    """
+
+  with_tool(() => {
+    expect run_command("", input: sheet_text) == CommandResult { exit_code: 1, stdout }
+  })
+}
+
+test "nor is it final if that valve's gauges give no range" with scenarios {
+  sheet_text = """
+    clearance i 0.11-0.20mm
+    valve s i shim 2.70mm scrap go 0.11mm no-go 0.20mm
+    valve g i shim 2.70mm go 0.15mm no-go 0.18mm
+    valve x i shim 2.83mm go 0.03mm no-go 0.10mm
+    valve u i shim ? no-go 0.04mm
+    spares 2.73mm
+    shop 1.20-2.50mm step 0.05mm
+    """
+
+  stdout = """
+    Swap list: 1 of 4 valves
+      Valve  Gap now      Take out  Put in  From    Gap after
+      x      0.03-0.10mm  2.83mm    2.73mm  spares  0.13-0.20mm
+      Leave alone: g
+
+    Shopping list: nothing to buy
+      Not final: measure the gaps listed below first.
+
+    NOT SOLVED: 2 valves, left with the same shim
+      s: its gap is 0.11-0.20mm, and it needs a shim of 2.70mm, which isn't sold or free. The shim in it is scrap
+      u: the gauges don't give a range for its gap
+
+    Measure again, before you swap or buy:
+      u: no gauge went in. If not even the thinnest does, measure with a thinner shim
+
+    Pull and read: nothing
+
+    """
+
+  with_tool(() => {
+    expect run_command("", input: sheet_text) == CommandResult { exit_code: 1, stdout }
+  })
+}
