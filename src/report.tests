@@ -306,6 +306,26 @@ test "an unsolved valve's line blames the shop's exactness just if a marked size
   expect blamed_count > 30
 }
 
+test "the shopping list only looks final if no shim is to be pulled, or unread and unsolved" {
+  var unmeasured_count = 0
+  for seed in 0..600 {
+    garage = model.worn_garage(u64(seed), 1 + seed % 4)
+    printed = write(Plan(garage.job()))
+    last_line = section(printed, "Shopping list").last() else ""
+    if not section(printed, "Pull").is_empty() {
+      expect last_line == "  Not final: read the shims listed below first."
+    } else if garage.valves.any(valve => valve.shim is none and not valve.is_good()) {
+      expect last_line == "  Not final: measure the gaps listed below first."
+      expect not section(printed, "Measure again").is_empty()
+      unmeasured_count += 1
+    } else {
+      expect not printed.contains("Not final")
+    }
+  }
+
+  expect unmeasured_count > 10
+}
+
 fn is_unsolved_and_pulled(printed: Str, at: Size) -> Bool {
   line_for(printed, "NOT SOLVED", at) is not none and line_for(printed, "Pull", at) is not none
 }
