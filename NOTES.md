@@ -21,6 +21,7 @@ None.
 12. I'm never told to leave alone a valve whose shim is scrap.
 13. Every scrap shim is called scrap, in the swap list or under NOT SOLVED.
 14. A gain that's promised with no warning never leaves more scrap shims in.
+15. The shopping list never looks final while an unsolved valve's shim is unread.
 
 ## Other rules
 - With no shop line, the shopping list says that it assumed steps of 0.05mm if anything is bought or
@@ -101,7 +102,9 @@ None.
     first. Ranges that touch or overlap are one.
 - A list of thicknesses is never too long. They're all printed, even if a shop's fine steps make that
   dozens or millions, with the time and memory to match.
-- If that section lists a valve, the shopping list ends by saying that it isn't final.
+- If that section lists a valve, the shopping list ends by saying that it isn't final. If it lists
+  none, but an unsolved valve's shim is unread, the shopping list ends with "Not final: measure the
+  gaps listed below first."
 - Those widths, changes and thicknesses are in the unit of the valve's clearance, and are rounded
   like a range to aim for.
 - Only thicknesses that a sheet could have are counted: over 0, and up to 1000mm. A range that has no

@@ -89,7 +89,8 @@ In examples/second-pass.txt, 1b turned out to be 2.60mm and 2b 2.68mm, and 2a is
     Pull and read: nothing
 
 A good valve's line supposes that only its shim is read, and is for an exact thickness. What you read
-can make another shim worth pulling, so go on while the shopping list says "Not final".
+can make another shim worth pulling, so go on while the shopping list says "Not final". It does
+until every unsolved valve's shim is read. If none can be pulled yet, it tells you to measure first.
 
 ## Scrap shims
 

@@ -13,7 +13,7 @@ pub fn write(plan: Plan) -> Text {
   pulls = advice_lines(plan.job, at => pull_advice(plan, at))
   sections = [
     swap_list(plan),
-    shopping_list(plan, is_final: pulls.is_empty()),
+    shopping_list(plan, has_pulls: not pulls.is_empty()),
     unsolved_list(plan),
     recheck_list(plan),
     pull_list(plan.job, pulls),
@@ -55,7 +55,7 @@ fn swap_row(valve: Valve, label: Str, from: Str, thickness: Span) -> List<Text> 
   [valve.name, gap_now(valve), removed, label, from, gap_text(valve, after)]
 }
 
-fn shopping_list(plan: Plan, is_final: Bool) -> Text {
+fn shopping_list(plan: Plan, has_pulls: Bool) -> Text {
   var buyers = Map<NewShim, List<Text>>()
   for at, valve in plan.job.valves {
     if plan.choices[at] is :buy(shim) { buyers.get_or_insert(shim, []).push(valve.name) }
@@ -74,8 +74,10 @@ fn shopping_list(plan: Plan, is_final: Bool) -> Text {
     text.add("  This assumes steps of 0.05mm. Add a shop line to the sheet for other sizes.\n")
   }
 
-  if not is_final {
+  if has_pulls {
     text.add("  Not final: read the shims listed below first.\n")
+  } else if plan.job.valves.any(valve => valve.shim is none and not valve.is_good()) {
+    text.add("  Not final: measure the gaps listed below first.\n")
   }
 
   text

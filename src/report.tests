@@ -255,9 +255,10 @@ test "an unread scrap shim is unsolved, and is pulled even if its gap is in tole
       """
 }
 
-test "the shopping list is final if there's no shim to pull yet" {
+test "the shopping list waits for the gaps if there's no shim to pull yet" {
   printed = report_for("valve a c shim ? {each("go 0.05mm", "go 0.05mm no-go 0.16mm")}")
-  expect printed.ends_with("\n\nPull and read: nothing\n") and not printed.contains("Not final")
+  expect printed.ends_with("\n\nPull and read: nothing\n")
+  expect printed.contains("  Not final: measure the gaps listed below first.\n\nNOT SOLVED")
 }
 
 // The lines of one list, without its title.

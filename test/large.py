@@ -312,7 +312,9 @@ def pull_and_read(sheet, printed, score):
     listing = section(printed, "Pull and read")
     advice = dict(re.findall(r"^  (\w+): (.*)", listing, re.MULTILINE))
     assert bool(listing) == any(valve.shim == "?" for valve in sheet.valves.values())
-    assert bool(advice) == ("Not final" in printed)
+    is_unknown = any(valve.shim == "?" and not is_good(valve) for valve in sheet.valves.values())
+    assert ("Not final: read" in printed) == bool(advice)
+    assert ("Not final: measure" in printed) == (is_unknown and not advice)
     for name, valve in sheet.valves.items():
         if valve.shim != "?" or gap_after(valve) is None or is_too_wide_to_pull(valve):
             assert name not in advice
