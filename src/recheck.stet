@@ -148,6 +148,7 @@ pub fn hopes_for(job: Job, at: Size) -> List<Hope> {
   require at < job.valves.size
   claim every hope in result { is_real(job, at, hope) }
   claim every choice: Choice { foresees(job, at, result, choice) }
+  claim every choice: Choice { choice is :buy(_) or spans_readings(job, at, result, choice) }
 
   valve = job.valves[at]
   :between(measured) = valve.gap() else return []
@@ -161,6 +162,7 @@ pub fn hopes_for(job: Job, at: Size) -> List<Hope> {
 
   for number in 0..job.shim_count() {
     invariant every done in 0..number { foresees(job, at, hopes, :reuse(done)) }
+    invariant every done in 0..number { spans_readings(job, at, hopes, :reuse(done)) }
 
     shim = job.shim(number) else continue
     if number != at and suited_part(valve, gap, shim.thickness.span()) is some(part) {
@@ -170,6 +172,7 @@ pub fn hopes_for(job: Job, at: Size) -> List<Hope> {
 
   for line, sizes in job.shop {
     invariant every shim in 0..job.shim_count() { foresees(job, at, hopes, :reuse(shim)) }
+    invariant every shim in 0..job.shim_count() { spans_readings(job, at, hopes, :reuse(shim)) }
 
     // One hope stands for every size on its line.
     invariant every shim: NewShim {

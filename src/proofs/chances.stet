@@ -18,7 +18,7 @@ spec fn suited_width(valve: Valve, gap: Span, thickness: Span) -> Int {
 }
 
 // Whether a choice would solve a valve, if its gap was in `reading`.
-spec fn would_solve(job: Job, at: Size, reading: Span, choice: Choice) -> Bool {
+pub spec fn would_solve(job: Job, at: Size, reading: Span, choice: Choice) -> Bool {
   at < job.valves.size and match choice {
     :keep => not job.valves[at].is_scrap and job.valves[at].clearance.span().contains(reading)
     :unsolved => false
@@ -30,7 +30,7 @@ spec fn would_solve(job: Job, at: Size, reading: Span, choice: Choice) -> Bool {
   }
 }
 
-spec fn is_closer(job: Job, at: Size, reading: Span) -> Bool {
+pub spec fn is_closer(job: Job, at: Size, reading: Span) -> Bool {
   at < job.valves.size
     and job.valves[at].gap() is :between(gap)
     and gap.low <= reading.low < reading.high <= gap.high
@@ -53,6 +53,16 @@ spec fn foresees(job: Job, at: Size, hopes: [Hope], choice: Choice) -> Bool {
   every reading: Span {
     if is_closer(job, at, reading) and would_solve(job, at, reading, choice) {
       is_foreseen(job, at, hopes, reading, choice)
+    }
+  }
+}
+
+// Whether the valve has this choice already, or a hope for it that takes in every reading it suits.
+pub spec fn spans_readings(job: Job, at: Size, hopes: [Hope], choice: Choice) -> Bool {
+  every reading: Span {
+    if is_closer(job, at, reading) and would_solve(job, at, reading, choice) {
+      job.allows(at, choice)
+        or any hope in hopes { hope.choice == choice and hope.gap.contains(reading) }
     }
   }
 }
@@ -82,7 +92,7 @@ spec fn is_floor(job: Job, at: Size, hopes: [Hope], floor: Score) -> Bool {
 }
 
 // A new reading changes nothing at the other valves, and only adds choices at its own.
-proof fn reading_changes_one_valve(job: Job, at: Size, range: Span, later: Job) {
+pub proof fn reading_changes_one_valve(job: Job, at: Size, range: Span, later: Job) {
   require is_remeasured(job, at, range, later)
   claim every valve in 0..job.valves.size {
     every choice: Choice {

@@ -2,18 +2,18 @@
 // its own valve take others. So a plan that gains by it is a plan for the old job, with one trade.
 part of pull
 
-spec fn is_unread_and_good(job: Job, at: Size) -> Bool {
+pub spec fn is_unread_and_good(job: Job, at: Size) -> Bool {
   at < job.valves.size and job.valves[at].shim is none and job.valves[at].is_good()
 }
 
 // The least that a valve's shim could measure, which is its thickness if that's exact.
-spec fn thinnest(job: Job, at: Size) -> Mm {
+pub spec fn thinnest(job: Job, at: Size) -> Mm {
   valve = job.valves.get(at) else return 0
   shim = valve.shim else return 0
   shim.thickness.low
 }
 
-spec fn is_exact(job: Job, at: Size) -> Bool {
+pub spec fn is_exact(job: Job, at: Size) -> Bool {
   at < job.valves.size
     and job.valves[at].shim is some(shim)
     and shim.thickness.low == shim.thickness.high
@@ -112,7 +112,7 @@ spec fn is_ceiling(plan: Plan, trade: Trade, refills: [Choice], most: Gain) -> B
 }
 
 // At the other valves, reading a shim only adds the choice of taking it.
-proof fn reading_adds_choices(job: Job, at: Size, later: Job) {
+pub proof fn reading_adds_choices(job: Job, at: Size, later: Job) {
   require is_unread_and_good(job, at), is_read(job, at, later)
   claim every valve in 0..job.valves.size {
     every choice: Choice {
@@ -160,7 +160,7 @@ proof fn stand_in_reaches(
   prove is_traded(plan.job, trade, refilled)
 }
 
-spec fn is_left_over(choices: [Choice], shim: Size) -> Bool {
+pub spec fn is_left_over(choices: [Choice], shim: Size) -> Bool {
   every valve, choice in choices { choice.shim(valve) != shim }
 }
 
