@@ -172,7 +172,6 @@ pub fn hopes_for(job: Job, at: Size) -> List<Hope> {
 
   for line, sizes in job.shop {
     invariant every shim in 0..job.shim_count() { foresees(job, at, hopes, :reuse(shim)) }
-    invariant every shim in 0..job.shim_count() { spans_readings(job, at, hopes, :reuse(shim)) }
 
     // One hope stands for every size on its line.
     invariant every shim: NewShim {

@@ -31,8 +31,6 @@ fn left_in(job: Job, choices: [Choice]) -> Size {
 
   var count = 0
   for at, choice in choices {
-    invariant count == scrap_left(job, choices[..at])
-
     if choice is :unsolved and job.valves[at].is_scrap { count += 1 }
   }
 
@@ -65,13 +63,11 @@ pub fn some_reading_leaves_more(plan: Plan, at: Size, range: Span) -> Bool {
   readings = readings_to_try(plan.job, at, range)
   var later = copy plan.job, options = List<List<Choice>>()
   for index, reading in readings {
-    invariant is_like_job(plan.job, at, later) and later.valves[at].shim == plan.job.valves[at].shim
     invariant options.size == index
     invariant every done in 0..index { is_menu_after(plan.job, at, readings[done], options[done]) }
 
     later.valves[at].go = [exactly(reading.low)]
     later.valves[at].no_go = [exactly(reading.high)]
-    proof recheck.reading_changes_one_valve(plan.job, at, reading, later)
     options.push(later.choices(at))
   }
 
@@ -148,9 +144,6 @@ fn some_in_group_leaves_more(plan: Plan, at: Size, group: [Mm]) -> Bool {
 
   var later = copy plan.job, options = List<List<Choice>>()
   for index, own in group {
-    invariant is_like_job(plan.job, at, later)
-    invariant later.valves[at].go == plan.job.valves[at].go
-    invariant later.valves[at].no_go == plan.job.valves[at].no_go
     invariant index == 0 or is_read_as(plan.job, at, group[index - 1], later)
     invariant options.size == index
     invariant every done in 0..index { is_menu_if_read(plan.job, at, group[done], options[done]) }
@@ -186,7 +179,6 @@ fn thicknesses_to_try(job: Job, at: Size, range: Span) -> List<Mm> {
   spans += job.shop.flat_map(sizes => sizes.replaceable(range, changes))
   for number in 0..job.shim_count() {
     invariant marks_takers(job, spans) and marks_shop(job, range, changes, spans)
-    invariant every done in 0..number { marks_refill(job, range, changes, done, spans) }
 
     refill = (job.shim(number) else continue).thickness
     if range.part(refill.high - changes.high, refill.low - changes.low) is some(part) {

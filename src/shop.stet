@@ -103,10 +103,6 @@ fn Sizes.has_size_in(self, range: Span) -> Bool {
   claim result == any shim: NewShim { @has(shim) and range.low <= shim.size <= range.high }
 
   exact = Sizes { ..self, error: 0 }
-  prove every shim: NewShim {
-    if @has(shim) { exact.has(NewShim { ..shim, error: 0 }) }
-  }
-
   shim = exact.best_within(range) else return false
   prove @has(NewShim { ..shim, error: @error })
   true

@@ -33,18 +33,6 @@ proof fn fewer_kept_is_less_left(job: Job, ours: [Choice], theirs: [Choice]) {
   }
 }
 
-// Whether `later` is the same job, but for one valve's shim and gauges.
-spec fn is_like_job(job: Job, at: Size, later: Job) -> Bool {
-  at < job.valves.size == later.valves.size
-    and (every other in 0..job.valves.size {
-      other == at or later.valves[other] == job.valves[other]
-    })
-    and later.spares == job.spares
-    and later.shop == job.shop
-    and later.valves[at].is_scrap == job.valves[at].is_scrap
-    and later.valves[at].clearance == job.valves[at].clearance
-}
-
 // Whether a job allows a choice like this one. A valve can always keep its own shim.
 spec fn is_open(job: Job, at: Size, choice: Choice) -> Bool {
   choice is :unsolved or any like: Choice { is_like(like, choice) and job.allows(at, like) }
@@ -128,7 +116,6 @@ proof fn option_is_cleared(
   prove every later: Plan {
     if stands_for(menus, at, option, later) { is_as_clean(plan, later) }
   } by {
-    prove is_on(joined[at], later.choices[at])
     prove follows(joined, later.choices)
     stand_in_is_as_clean(plan, choices, at, choice, later)
   }
@@ -238,7 +225,6 @@ proof fn purchase_is_as_clean(plan: Plan, at: Size, later: Plan, chain: List<Boo
     prove is_sound(later.job, ours)
     prove is_sound(plan.job, rival)
     mixing_keeps_totals(plan.choices, later.choices, ours, rival)
-    prove score(ours) <= later.score()
     fewer_kept_is_less_left(plan.job, ours, plan.choices)
   }
 }
@@ -359,13 +345,6 @@ proof fn same_spans_are_alike(
   require every number in 0..job.shim_count() { marks_refill(job, range, changes, number, spans) }
   require range.low <= a <= range.high, range.low <= b <= range.high, are_in_same_spans(spans, a, b)
   claim is_alike(job, at, a, b)
-
-  prove has_same_takers(job, a, b)
-  prove every sizes in job.shop {
-    sizes.can_replace(a, changes) == sizes.can_replace(b, changes)
-  }
-
-  prove could_buy(job, at, a) == could_buy(job, at, b)
 }
 
 spec fn is_read_as(job: Job, at: Size, own: Mm, later: Job) -> Bool {
@@ -397,8 +376,6 @@ proof fn read_valve_choices(job: Job, at: Size, own: Mm, later: Job) {
   claim every choice: Choice {
     later.allows(at, choice) == (choice is :keep or would_refill(job, at, own, choice))
   }
-
-  pull.reading_adds_choices(job, at, later)
 }
 
 proof fn thickness_is_stood_for(
@@ -417,7 +394,6 @@ proof fn thickness_is_stood_for(
   require are_menus(tried, menus), is_menu_if_read(job, at, own, option)
   claim stands_for(menus, at, option, later)
 
-  pull.reading_adds_choices(job, at, tried)
   pull.reading_adds_choices(job, at, later.job)
   read_valve_choices(job, at, thinnest(later.job, at), later.job)
   prove every valve in 0..job.valves.size {
@@ -426,6 +402,5 @@ proof fn thickness_is_stood_for(
     }
   }
 
-  prove is_on(option, later.choices[at])
   prove every choice in option { is_open(later.job, at, choice) }
 }
