@@ -112,6 +112,18 @@ def crowded_sheet():
     return Sheet(valves, spares, [("2.68-3mm", "0.001mm", None)])
 
 
+def with_scrap_at_stake(sheet):
+    """The last four valves give way to some that only a thicker shop can serve. A purchase there can
+    be saved by solving x, and leaving the scrap shim in s."""
+    valves = dict(list(sheet.valves.items())[:-4]) | {
+        "s": Valve("intake", "3.73mm", "0.11mm", "0.18mm", is_scrap=True),
+        "x": Valve("intake", "3.76mm", "0.03mm", "0.05mm"),
+        "g": Valve("intake", "3.72mm", "0.15mm", "0.18mm"),
+        "d": Valve("intake", "?", "0.15mm", "0.18mm"),
+    }
+    return sheet._replace(valves=valves, shop=sheet.shop + [("3.75-4mm", "0.05mm", None)])
+
+
 def sheet_text(sheet):
     lines = [f"clearance {kind} {limits}" for kind, limits in CLEARANCES.items()]
     for name, (kind, shim, go, no_go, is_scrap) in sheet.valves.items():
@@ -186,21 +198,22 @@ def least_cost(costs):
     return sum(costs[row][column] for column, row in holders.items())
 
 
-def best_score(sheet):
-    """The fewest unsolved valves, then purchases, then swaps. Every spare is laid out."""
-    swap, purchase, unsolved = 1, 10**6, 10**12
+def best_outcome(sheet):
+    """The fewest unsolved valves, then purchases, then swaps, then scrap shims left in. Every spare
+    is laid out."""
+    swap, purchase, unsolved = 10**6, 10**12, 10**18
     shims = [v.shim != "?" and not v.is_scrap and ends(v.shim) for v in sheet.valves.values()]
     shims += [ends(shim) for shim, count in sheet.spares for _ in range(count)]
     new_shims = [(size - error, size + error) for size, error in on_sale(sheet)]
     costs = []
     for at, valve in enumerate(sheet.valves.values()):
         row = {number: swap for number, shim in enumerate(shims) if shim and is_good(valve, shim)}
-        row[at] = 0 if is_good(valve) else unsolved
+        row[at] = 0 if is_good(valve) else unsolved + valve.is_scrap
         if any(is_good(valve, shim) for shim in new_shims):
             row["shop", at] = purchase + swap
         costs.append(row)
     total = least_cost(costs)
-    return total // unsolved, total % unsolved // purchase, total % purchase
+    return total // unsolved, total % unsolved // purchase, total % purchase // swap, total % swap
 
 
 def bought_range(sheet, label):
@@ -218,7 +231,7 @@ def section(printed, title):
 
 
 def carry_out(sheet, printed):
-    """Checks that the lists can be followed, and returns their score."""
+    """Checks that the lists can be followed, and returns their outcome."""
     rows = [re.split(r"  +", line.strip()) for line in section(printed, "Swap").splitlines()]
     swaps = [row for row in rows if row[0] in sheet.valves]
     kept = re.findall(r"\w+", "".join(re.findall(r"Leave alone: (.*)", printed)))
@@ -257,16 +270,22 @@ def carry_out(sheet, printed):
     seen["an x2 that ran out"] += any(1 < count == uses[shim] for shim, count in sheet.spares)
     seen["an unsolved valve"] += bool(unsolved)
     seen["a scrap shim taken out"] += len(sound) < len(swaps)
-    seen["a scrap shim left in"] += any(sheet.valves[name].is_scrap for name in unsolved)
-    return score
+    left_in = re.findall(r"^  (\w+): .*\. The shim in it is scrap$", printed, re.MULTILINE)
+    assert left_in == [name for name in unsolved if sheet.valves[name].is_scrap]
+    seen["a scrap shim left in"] += bool(left_in)
+    return *score, len(left_in)
 
 
-def gain_with(sheet, score, name, valve):
-    """Words the first count that would change if one valve turned out to be like this."""
-    later = best_score(sheet._replace(valves=sheet.valves | {name: valve}))
+def check_promise(sheet, outcome, name, valve, promise):
+    """Checks what was promised if one valve turned out to be like this. A gain is the first count
+    that changes."""
+    gain, warning = re.fullmatch(r"(.+?)s?(, but could leave a scrap shim in)?", promise).groups()
+    later = best_outcome(sheet._replace(valves=sheet.valves | {name: valve}))
     wordings = ["solve {} more valve", "save {} purchase", "save {} swap"]
-    gains = (words.format(a - b) for words, a, b in zip(wordings, score, later) if a != b)
-    return next(gains, None)
+    gains = (words.format(a - b) for words, a, b in zip(wordings, outcome, later) if a != b)
+    assert next(gains, None) == gain, f"{name} wouldn't {gain}"
+    assert warning or later[3] <= outcome[3], f"{name} would leave more scrap in"
+    seen["a warning that came true"] += later[3] > outcome[3]
 
 
 def is_too_wide_to_pull(valve):
@@ -283,7 +302,7 @@ def is_too_rough_for_shop(sheet, valve):
     return all(width < ends(step)[0] + 2 * ends(within or "0mm")[0] for _, step, within in lines)
 
 
-def measure_again(sheet, printed, score):
+def measure_again(sheet, printed, outcome):
     """Takes each reading that's asked for, and checks that it gains what was promised."""
     advice = dict(re.findall(r"^  (\w+): (.*)", section(printed, "Measure again"), re.MULTILINE))
     for name, valve in sheet.valves.items():
@@ -293,7 +312,7 @@ def measure_again(sheet, printed, score):
             assert line == f"get its gauges within {width} of each other before you pull its shim"
             continue
 
-        promise = re.fullmatch(r"a reading within (\S+)-(\S+)(mm|in) would (.+?)s?", line)
+        promise = re.fullmatch(r"a reading within (\S+)-(\S+)(mm|in) would (.+)", line)
         if not promise:
             is_rough = is_too_rough_for_shop(sheet, valve)
             assert (name in advice) == (gap_after(valve) is None or is_rough)
@@ -303,11 +322,11 @@ def measure_again(sheet, printed, score):
         low, high, unit, gain = promise.groups()
         remeasured = valve._replace(go=low + unit, no_go=high + unit)
         assert covers(gap_after(valve), gap_after(remeasured))
-        assert gain_with(sheet, score, name, remeasured) == gain, f"{name} wouldn't {gain}"
+        check_promise(sheet, outcome, name, remeasured, gain)
         seen["a closer reading"] += 1
 
 
-def pull_and_read(sheet, printed, score):
+def pull_and_read(sheet, printed, outcome):
     """Tries both ends of each change and each range of thicknesses that's named."""
     listing = section(printed, "Pull and read")
     advice = dict(re.findall(r"^  (\w+): (.*)", listing, re.MULTILINE))
@@ -326,11 +345,11 @@ def pull_and_read(sheet, printed, score):
                     assert is_good(valve._replace(shim="3mm"), (fitted, fitted)), f"{name} is out"
             seen["a change" if len(parts) == 1 else "a change either way"] += 1
         elif name in advice:
-            ranges, gain = re.fullmatch(r"a shim of (.+) would (.+?)s?", advice[name]).groups()
+            ranges, gain = re.fullmatch(r"a shim of (.+) would (.+)", advice[name]).groups()
             for numbers, unit in re.findall(r"(\S+)(mm|in)", ranges):
                 for number in numbers.split("-"):
                     read = valve._replace(shim=number + unit)
-                    assert gain_with(sheet, score, name, read) == gain, f"{name} wouldn't {gain}"
+                    check_promise(sheet, outcome, name, read, gain)
             seen["a thickness"] += 1
 
 
@@ -339,14 +358,14 @@ def check_engine(sheet, max_seconds=None):
     result = run(sheet_text(sheet))
     assert max_seconds is None or time.monotonic() - started <= max_seconds
     assert result.stdout, result
-    score = carry_out(sheet, result.stdout)
-    assert score == best_score(sheet), sheet_text(sheet)
-    assert result.returncode == (1 if score[0] else 0), result
+    outcome = carry_out(sheet, result.stdout)
+    assert outcome == best_outcome(sheet), sheet_text(sheet)
+    assert result.returncode == (1 if outcome[0] else 0), result
 
     # This solves the sheet again for each reading, which is too slow for the largest.
     if len(sheet.valves) <= 16:
-        measure_again(sheet, result.stdout, score)
-    pull_and_read(sheet, result.stdout, score)
+        measure_again(sheet, result.stdout, outcome)
+    pull_and_read(sheet, result.stdout, outcome)
     return result.returncode
 
 
@@ -371,7 +390,13 @@ for seed in range(60):
 check_engine(worn(hard_sheet(seed=1, valve_count=200, spare_count=5)))
 check_engine(worn(half_read(easy_sheet(seed=0, valve_count=32, spare_count=100))), max_seconds=2)
 check_engine(worn(crowded_sheet()), max_seconds=2)
-assert len(seen) == 9 and min(seen.values()) >= 10, seen
+
+for seed in range(12):
+    sheet = half_read(hard_sheet(seed, [8, 16][seed % 2], spare_count=seed % 7))
+    check_engine(with_scrap_at_stake(worn(sheet)))
+check_engine(with_scrap_at_stake(worn(hard_sheet(seed=1, valve_count=200, spare_count=5))))
+check_engine(with_scrap_at_stake(worn(crowded_sheet())), max_seconds=2)
+assert len(seen) == 10 and min(seen.values()) >= 10, seen
 
 too_many = run("clearance c 1-2mm\n" + "".join(f"valve {n} c shim 1mm\n" for n in range(65_535)))
 assert (too_many.returncode, too_many.stdout) == (2, ""), too_many
