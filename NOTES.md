@@ -101,7 +101,8 @@ None.
     swaps doesn't count. It's given the greatest gain and all the thicknesses that have it, thinnest
     first. Ranges that touch or overlap are one.
 - A list of thicknesses is never too long. They're all printed, even if a shop's fine steps make that
-  dozens or millions, with the time and memory to match.
+  dozens or millions, with the time and memory to match. Deciding the warning about scrap can cost as
+  much for a short list, but only with steps under 0.000001mm and a `within` that uses up all the room.
 - If that section lists a valve, the shopping list ends by saying that it isn't final. If it lists
   none, but an unsolved valve's shim is unread, the shopping list ends with "Not final: measure the
   gaps listed below first."

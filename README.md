@@ -155,6 +155,9 @@ swaps.
   nearest the middle of its clearance, and the thinner of two that tie.
 - The plan is made from no more of a spare than you have. A large count, such as `x99`, is cut down
   first, and that never makes the plan worse.
+- If a range of changes isn't too narrow for the shop, some shop line has a safe size for every exact
+  thickness, as far as its sizes go.
+- The search for a marked size in the range that a valve needs finds one exactly if the shop has one.
 
 **Checked on every run,** by a check that's proved to be enough. The printed plan has to pass it, and
 so does each plan behind the lists to measure again and to pull. If one failed, the program would
@@ -172,6 +175,8 @@ stop without printing a plan.
 - If you read one good valve's shim, an exact thickness in the named ranges gives the named gain, and
   any other gives less. If the valve isn't listed, reading its shim can't solve a valve or save a
   purchase.
+- If a gain has no warning about scrap, then for each reading or exact thickness that's named, one of
+  the best plans leaves no more scrap shims in. That the tie goes to such a plan is only tested.
 
 **What those rules don't promise**
 - That a scrap shim comes out whenever it could. If there aren't enough shims to go round, its valve
@@ -185,7 +190,9 @@ stop without printing a plan.
 - Printing: the words, the exit code, counting a gain, and rounding to inches. A range to aim for is
   rounded inward, so a length just outside it may do as well.
 - Choosing what to say: which line an unread valve gets, which gauges give no range or too wide a
-  one, and when to print "scrap", "Not final", a shim's `within` or that the shop's sizes were assumed.
+  one, and when to print "scrap", "Not final", "aren't exact enough", a shim's `within` or that the
+  shop's sizes were assumed.
+- That a gain only has the warning about scrap if it needs it.
 - That the named thicknesses stop at 0 and 1000mm.
 - That a tie between plans goes to one that takes out the most scrap.
 - That the search always finds a plan that passes the check.
@@ -193,10 +200,10 @@ stop without printing a plan.
 Those are tested on drawn sheets with mixed units, counted spares, several shop lines, unsolved
 valves, and unread and scrap shims. For small engines, the plan, the list to measure again and the
 good valves' thicknesses are compared with a model that tries every plan, every closer reading and
-every thickness (src/model.tests). For up to 256 valves, test/large.py carries out the printed lists
-and compares their counts with the best that another algorithm finds. For up to 16, it also takes
-each reading that's asked for, and for up to 32 it tries both ends of each change and thickness
-that's named.
+every thickness (src/model.tests). So are the warnings about scrap. For up to 256 valves,
+test/large.py carries out the printed lists and compares their counts with the best that another
+algorithm finds. For up to 16, it also takes each reading that's asked for, and for up to 32 it tries
+both ends of each change and thickness that's named.
 
 An engine with 64 valves and 500 spares takes under a second. One with 1,000 valves takes a minute.
 With half the shims unread, 32 valves and 100 spares take under half a second, and 320 valves take
