@@ -206,5 +206,5 @@ algorithm finds. For up to 16, it also takes each reading that's asked for, and 
 both ends of each change and thickness that's named.
 
 An engine with 64 valves and 500 spares takes under a second. One with 1,000 valves takes a minute.
-With half the shims unread, 32 valves and 100 spares take under half a second, and 320 valves take
+With half the shims unread, 32 valves and 100 spares take about half a second, and 320 valves take
 up to a minute.
