@@ -92,6 +92,10 @@ A good valve's line supposes that only its shim is read, and is for an exact thi
 can make another shim worth pulling, so go on while the shopping list says "Not final". It does
 until every unsolved valve's shim is read. If none can be pulled yet, it tells you to measure first.
 
+The words "0.00mm thicker" mean a shim of the same thickness. "Pull and read: nothing" means that no
+one shim is worth reading by itself. Two unread shims might still save a purchase together, and the
+program doesn't warn you of that.
+
 ## Scrap shims
 
 If a shim is pitted or dished, write `scrap` straight after it:
