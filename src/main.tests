@@ -87,3 +87,15 @@ test "scrap is bad input among the gauges or the spares" with scenarios {
     expect run_command("", input: start + in_spares) == refused("line 3: {message}")
   })
 }
+
+test "a shop's sizes with +- are bad input, and the message points to within" with scenarios {
+  sheet_text = """
+    clearance i 0.11-0.20mm
+    valve a i shim 2.75mm go 0.05mm no-go 0.08mm
+    shop 2.65+-0.005mm step 0.05mm
+    """
+
+  example = "shop 2.65mm step 0.05mm within 0.005mm"
+  expect run_sheet(sheet_text)
+    == refused("line 3: a shop's sizes can't have +-. Write that as in: {example}")
+}

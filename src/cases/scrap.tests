@@ -248,3 +248,57 @@ test "a thickness whose saving could leave a scrap shim in says so" {
 
       """)
 }
+
+test "a scrap valve wins a tie for the last spare" {
+  expect run_sheet("""
+    clearance i 0.11-0.20mm
+    valve t i shim 3.60mm go 0.05mm no-go 0.08mm
+    valve s i shim 3.50mm scrap go 0.13mm no-go 0.15mm
+    spares 3.50mm
+    shop 2.00-3.00mm step 0.05mm
+    """)
+    == unsolved("""
+      Swap list: 1 of 2 valves
+        Valve  Gap now      Take out      Put in  From    Gap after
+        s      0.13-0.15mm  3.50mm scrap  3.50mm  spares  0.13-0.15mm
+
+      Shopping list: nothing to buy
+
+      NOT SOLVED: 1 valve, left with the same shim
+        t: its gap is 0.05-0.08mm, and it needs a shim of 3.48-3.54mm, which isn't sold or free
+
+      Measure again: nothing
+
+      """)
+}
+
+test "a reading that solves one more valve may still leave a scrap shim in" {
+  expect run_sheet("""
+    clearance i 0.11-0.20mm
+    valve s i shim 2.73mm scrap go 0.12mm no-go 0.18mm
+    valve g i shim 2.72mm go 0.15mm no-go 0.18mm
+    valve x i shim 2.78mm go 0.06mm no-go 0.13mm
+    valve h i shim 2.66mm go 0.18mm no-go 0.25mm
+    shop 1.20-3.50mm step 0.05mm
+    """)
+    == unsolved("""
+      Swap list: 2 of 4 valves
+        Valve  Gap now      Take out      Put in  From     Gap after
+        s      0.12-0.18mm  2.73mm scrap  2.72mm  valve g  0.13-0.19mm
+        g      0.15-0.18mm  2.72mm        2.75mm  shop     0.12-0.15mm
+
+      Shopping list: 1 shim
+        1 x 2.75mm for g
+
+      NOT SOLVED: 2 valves, left with the same shim
+        x: its gap is 0.06-0.13mm, and it needs a shim of 2.71-2.73mm, which isn't sold or free
+        h: its gap is 0.18-0.25mm, and it needs a shim of 2.71-2.73mm, which isn't sold or free
+
+      Measure again, before you swap or buy:
+        s: a reading within 0.12-0.17mm would solve 1 more valve
+        g: a reading within 0.17-0.18mm would save 1 purchase, but could leave a scrap shim in
+        x: a reading within 0.06-0.12mm would solve 1 more valve, but could leave a scrap shim in
+        h: a reading within 0.18-0.24mm would solve 1 more valve, but could leave a scrap shim in
+
+      """)
+}

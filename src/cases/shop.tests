@@ -98,3 +98,55 @@ test "a size that's on sale, and ruled out by its within, isn't just called unso
 
       """)
 }
+
+test "counted spares go where the shop has no size, and the shopping list adds up the rest" {
+  expect run_sheet("""
+    clearance i 0.11-0.20mm
+    valve a i shim 2.75mm go 0.05mm no-go 0.08mm
+    valve b i shim 2.76mm go 0.03mm no-go 0.10mm
+    valve c i shim 2.75mm go 0.05mm no-go 0.08mm
+    valve d i shim 2.76mm go 0.03mm no-go 0.10mm
+    valve e i shim 2.25mm go 0.05mm no-go 0.08mm
+    spares 2.66mm x2 2.15mm x0
+    shop 1.20-3.50mm step 0.05mm
+    """)
+    == solved("""
+      Swap list: 5 of 5 valves
+        Valve  Gap now      Take out  Put in  From    Gap after
+        a      0.05-0.08mm  2.75mm    2.65mm  shop    0.15-0.18mm
+        b      0.03-0.10mm  2.76mm    2.66mm  spares  0.13-0.20mm
+        c      0.05-0.08mm  2.75mm    2.65mm  shop    0.15-0.18mm
+        d      0.03-0.10mm  2.76mm    2.66mm  spares  0.13-0.20mm
+        e      0.05-0.08mm  2.25mm    2.15mm  shop    0.15-0.18mm
+
+      Shopping list: 3 shims
+        1 x 2.15mm for e
+        2 x 2.65mm for a, c
+
+      Measure again: nothing
+
+      """)
+}
+
+test "only a size that's on two shop lines is named with its within" {
+  expect run_sheet("""
+    clearance i 0.11-0.20mm
+    valve a i shim 2.75mm go 0.05mm no-go 0.08mm
+    valve b i shim 2.20mm go 0.07mm no-go 0.09mm
+    shop 2.00-3.00mm step 0.05mm within 0.005mm
+    shop 2.50-3.00mm step 0.05mm within 0.03mm
+    """)
+    == solved("""
+      Swap list: 2 of 2 valves
+        Valve  Gap now      Take out  Put in                 From  Gap after
+        a      0.05-0.08mm  2.75mm    2.65mm within 0.005mm  shop  0.145-0.185mm
+        b      0.07-0.09mm  2.20mm    2.10mm                 shop  0.165-0.195mm
+
+      Shopping list: 2 shims
+        1 x 2.10mm for b
+        1 x 2.65mm within 0.005mm for a
+
+      Measure again: nothing
+
+      """)
+}

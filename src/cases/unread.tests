@@ -270,3 +270,27 @@ test "the shopping list isn't final while an unread valve's gauges give no range
 
       """)
 }
+
+test "a shim that needs the very same thickness is said to need 0.00mm more" {
+  expect run_sheet("""
+    clearance i 0.11-0.20mm
+    valve a i shim ? scrap go 0.11mm no-go 0.20mm
+    shop 1.20-3.50mm step 0.05mm
+    """)
+    == unsolved("""
+      Swap list: nothing to swap
+
+      Shopping list: nothing to buy
+        Not final: read the shims listed below first.
+
+      NOT SOLVED: 1 valve, left with the same shim
+        a: its gap is 0.11-0.20mm, and its shim hasn't been read. The shim in it is scrap
+
+      Measure again, before you swap or buy:
+        a: measure it as closely as you can before you pull its shim, or the shop may have no size for it
+
+      Pull and read, once the gaps are measured:
+        a: it needs a shim that's 0.00mm thicker
+
+      """)
+}
