@@ -3,7 +3,7 @@
 import re
 from decimal import MAX_EMAX, MAX_PREC, MIN_EMIN, ROUND_CEILING, ROUND_FLOOR, Context, Decimal
 
-from stet import BadLength, Measurement, Rounding, Unit
+from stet import BadLength, Measurement, Rounding, Span, Unit
 
 MM_PER_INCH = Decimal("25.4")
 
@@ -45,14 +45,28 @@ def read(text):
 
 
 def show(span, unit, rounding):
-    if unit == Unit.inch:
-        if rounding == Rounding.outward:
-            low, high = to_inches(span.low, ROUND_FLOOR), to_inches(span.high, ROUND_CEILING)
-        else:
-            low, high = to_inches(span.low, ROUND_CEILING), to_inches(span.high, ROUND_FLOOR)
-        if low < high or (low == high and span.low == span.high):
-            return range_text(low, high, min_places=3) + "in"
+    if inches := inch_range(span, unit, rounding):
+        return range_text(*inches, min_places=3) + "in"
     return range_text(span.low, span.high, min_places=2) + "mm"
+
+
+def as_shown(span, unit, rounding):
+    if inches := inch_range(span, unit, rounding):
+        return Span(*(EXACT.normalize(EXACT.multiply(end, MM_PER_INCH)) for end in inches))
+    return span
+
+
+def inch_range(span, unit, rounding):
+    """The ends of a range in inches, or None if it's to be shown in millimeters."""
+    if unit != Unit.inch:
+        return None
+    if rounding == Rounding.outward:
+        low, high = to_inches(span.low, ROUND_FLOOR), to_inches(span.high, ROUND_CEILING)
+    else:
+        low, high = to_inches(span.low, ROUND_CEILING), to_inches(span.high, ROUND_FLOOR)
+    if low < high or (low == high and span.low == span.high):
+        return low, high
+    return None
 
 
 def to_inches(mm, rounding):

@@ -35,6 +35,9 @@ pub port Lengths {
   // Writes a range in the form that `read` takes. If rounding inward would leave no range in
   // inches, it's written in millimeters.
   show(span: Span, unit: Unit, rounding: Rounding) readonly -> Text
+
+  // The lengths that `show` names for a range, which differ from the range's own if it's rounded.
+  as_shown(span: Span, unit: Unit, rounding: Rounding) readonly -> Span
 }
 
 pub fn Measurement.span(self) -> Span { Span { low: @low, high: @high } }

@@ -63,6 +63,28 @@ test "rounding outward loses no length, and rounding inward adds none" (
   expect narrow.low - span.low < 0.00254 and span.high - narrow.high < 0.00254
 }
 
+test "a range as it's shown only differs if it was rounded to inches" {
+  span = Span { low: 0.1, high: 0.2 }
+  expect Lengths.as_shown(span, :inch, :inward) == Span { low: 0.1016, high: 0.19812 }
+  expect Lengths.as_shown(span, :mm, :inward) == span
+
+  unrounded = each(Span { low: 0.1, high: 0.103 }, Span { low: 0, high: 990.6 })
+  expect Lengths.as_shown(unrounded, :inch, :inward) == unrounded
+}
+
+test "a range as it's shown has just the lengths that its text names" (
+  start: u32,
+  width: u32,
+  unit: Unit,
+  rounding: Rounding,
+) {
+  // Ends that are multiples of 127 come out even in inches, and aren't rounded.
+  scale = each(1, 127)
+  span = Span { low: Mm.units(Int(start) * scale), high: Mm.units(Int(start) * scale + width) }
+  expect Lengths.as_shown(span, unit, rounding)
+    == Lengths.read(Lengths.show(span, unit, rounding)).span()
+}
+
 test "ranges that touch or overlap are merged, and others aren't" {
   spans = [(5, 6), (1, 2), (2, 2), (8, 8), (2, 3), (4, 7)].map(((low, high)) => {
     Span { low: Mm.units(low), high: Mm.units(high) }

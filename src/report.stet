@@ -135,7 +135,12 @@ fn recheck_advice(plan: Plan, at: Size) -> Text? {
     :between(gap) => {
       chance = recheck.best_chance(plan, at) else return advice_before_pulling(plan.job, valve)
       range = Lengths.show(chance.gap, gap.unit, :inward)
-      is_risky = scrap.is_at_stake(plan) and scrap.some_reading_leaves_more(plan, at, named(range))
+      is_risky = scrap.is_at_stake(plan)
+        and scrap.some_reading_leaves_more(
+          plan,
+          at,
+          Lengths.as_shown(chance.gap, gap.unit, :inward),
+        )
       "a reading within {range} would {promise_text(chance.gain, is_risky)}"
     }
   }
@@ -161,7 +166,11 @@ fn pull_advice(plan: Plan, at: Size) -> Text? {
     prospect = try pull.best_prospect(plan, at)
     thicknesses = prospect.thicknesses.map(range => aim_text(valve, range))
     is_risky = scrap.is_at_stake(plan)
-      and scrap.some_thickness_leaves_more(plan, at, thicknesses.map(range => named(range)))
+      and scrap.some_thickness_leaves_more(
+        plan,
+        at,
+        prospect.thicknesses.map(range => Lengths.as_shown(range, valve.clearance.unit, :inward)),
+      )
     return "a shim of {thicknesses.join(" or ")} would {promise_text(prospect.gain, is_risky)}"
   }
 
@@ -187,11 +196,6 @@ fn advice_lines(job: Job, advise: fn(Size) -> Text?) -> Text {
   }
 
   lines
-}
-
-// The lengths that a printed range names, which are fewer than the exact one's if it was rounded.
-fn named(range: Str) -> Span {
-  (Lengths.read(range) catch _ { panic("a range that's shown can be read") }).span()
 }
 
 fn promise_text(gain: Gain, could_leave_scrap: Bool) -> Text {
