@@ -1,21 +1,21 @@
-// Writes a plan out for the mechanic. A gap is shown in its gauge's unit, and a shim in its own.
+// Writes a plan out for the mechanic. advice.stet decides which lines he gets, and this only words
+// them. A gap is shown in its gauge's unit, and a shim in its own.
 import unicode
-import ./job { Job, Score }
+import ./advice { Advice, Obstacle, Promise, Pull, Recheck, Shopping }
+import ./job { Job }
 import ./lengths { Lengths, Measurement, Span }
 import ./plan { Plan }
-import ./pull
 import ./recheck { Gain }
-import ./scrap
-import ./shop { NewShim, usual_sizes }
-import ./valve { Valve }
+import ./shop { NewShim }
+import ./valve { Shim, Valve }
 
 pub fn write(plan: Plan) -> Text {
-  pulls = advice_lines(plan.job, at => pull_advice(plan, at))
+  Advice { rechecks, pulls, shopping } = Advice(plan)
   sections = [
     swap_list(plan),
-    shopping_list(plan, has_pulls: not pulls.is_empty()),
+    shopping_list(plan, shopping),
     unsolved_list(plan),
-    recheck_list(plan),
+    recheck_list(plan.job, rechecks),
     pull_list(plan.job, pulls),
   ]
 
@@ -50,18 +50,18 @@ fn swap_list(plan: Plan) -> Text {
 
 fn swap_row(valve: Valve, label: Str, from: Str, thickness: Span) -> List<Text> {
   after = valve.gap_with(thickness) else panic("a valve that accepts a shim has a known gap")
-  own = valve.shim else panic("only a shim that's been read is taken out")
+  own = known_shim(valve)
   removed = if valve.is_scrap { "{own.label} scrap" } else { own.label }
   [valve.name, gap_now(valve), removed, label, from, gap_text(valve, after)]
 }
 
-fn shopping_list(plan: Plan, has_pulls: Bool) -> Text {
+fn shopping_list(plan: Plan, shopping: Shopping) -> Text {
   var buyers = Map<NewShim, List<Text>>()
   for at, valve in plan.job.valves {
     if plan.choices[at] is :buy(shim) { buyers.get_or_insert(shim, []).push(valve.name) }
   }
 
-  Score { unsolved, purchases, .. } = plan.score()
+  purchases = plan.score().purchases
   var text = "Shopping list: nothing to buy\n"
   if purchases > 0 { text = "Shopping list: {purchases.with_noun("shim")}\n" }
   for entry in buyers.entry_list().sorted_by(entry => entry.key.size) {
@@ -69,15 +69,14 @@ fn shopping_list(plan: Plan, has_pulls: Bool) -> Text {
     text.add("  {entry.value.size} x {label} for {entry.value.join(", ")}\n")
   }
 
-  // What's on sale matters unless the garage's own shims solve every valve.
-  if plan.job.shop == [usual_sizes] and (purchases > 0 or unsolved > 0) {
+  if advice.assumes_sizes(plan) {
     text.add("  This assumes steps of 0.05mm. Add a shop line to the sheet for other sizes.\n")
   }
 
-  if has_pulls {
-    text.add("  Not final: read the shims listed below first.\n")
-  } else if plan.job.valves.any(valve => valve.shim is none and not valve.is_good()) {
-    text.add("  Not final: measure the gaps listed below first.\n")
+  match shopping {
+    :final => {}
+    :waits_for_shims => text.add("  Not final: read the shims listed below first.\n")
+    :waits_for_gaps => text.add("  Not final: measure the gaps listed below first.\n")
   }
 
   text
@@ -87,94 +86,68 @@ fn unsolved_list(plan: Plan) -> Text {
   var lines = ""
   for at, valve in plan.job.valves {
     if plan.choices[at] is not :unsolved { continue }
+    why = obstacle_text(valve, advice.obstacle(plan.job, valve))
     ending = if valve.is_scrap { ". The shim in it is scrap" } else { "" }
-    lines.add("  {valve.name}: {why_unsolved(plan.job, valve)}{ending}\n")
+    lines.add("  {valve.name}: {why}{ending}\n")
   }
 
   if lines.is_empty() { return "" }
   "NOT SOLVED: {plan.score().unsolved.with_noun("valve")}, left with the same shim\n{lines}"
 }
 
-fn why_unsolved(job: Job, valve: Valve) -> Text {
-  if valve.gap() is not :between(_) { return "the gauges don't give a range for its gap" }
-  own = valve.shim else return "its gap is {gap_now(valve)}, and its shim hasn't been read"
-  needed = valve.needs()
-    else return "a gap of {gap_now(valve)} with a shim of {own.label} is too uncertain for any swap"
-
-  if needed.high <= 0 {
-    return "its gap is {gap_now(valve)}, and no shim is thin enough"
+fn obstacle_text(valve: Valve, obstacle: Obstacle) -> Text {
+  match obstacle {
+    :no_gap_range => "the gauges don't give a range for its gap"
+    :unread => "its gap is {gap_now(valve)}, and its shim hasn't been read"
+    :too_uncertain => {
+      own = known_shim(valve)
+      "a gap of {gap_now(valve)} with a shim of {own.label} is too uncertain for any swap"
+    }
+    :none_thin_enough => "its gap is {gap_now(valve)}, and no shim is thin enough"
+    :not_sold(needed) => not_sold_text(valve, needed)
+    :not_exact_enough(needed) =>
+      "{not_sold_text(valve, needed)}. The shop's sizes in that range aren't exact enough"
   }
-
-  // A thickness can't be negative.
-  useful = Span { ..needed, low: max(needed.low, 0) }
-  range = Lengths.show(useful, own.thickness.unit, :inward)
-  why = "its gap is {gap_now(valve)}, and it needs a shim of {range}, which isn't sold or free"
-  if not shop.has_size_in(job.shop, needed) { return why }
-  "{why}. The shop's sizes in that range aren't exact enough"
 }
 
-fn recheck_list(plan: Plan) -> Text {
-  lines = advice_lines(plan.job, at => recheck_advice(plan, at))
+fn not_sold_text(valve: Valve, needed: Span) -> Text {
+  range = Lengths.show(needed, known_shim(valve).thickness.unit, :inward)
+  "its gap is {gap_now(valve)}, and it needs a shim of {range}, which isn't sold or free"
+}
+
+fn recheck_list(job: Job, rechecks: [Recheck?]) -> Text {
+  lines = advice_lines(job, rechecks, recheck_text)
   if lines.is_empty() { return "Measure again: nothing\n" }
   "Measure again, before you swap or buy:\n{lines}"
 }
 
-fn recheck_advice(plan: Plan, at: Size) -> Text? {
-  valve = plan.job.valves[at]
-  match valve.gap() {
+fn recheck_text(valve: Valve, reason: Recheck) -> Text {
+  match reason {
     :nothing_went_in =>
       "no gauge went in. If not even the thinnest does, measure with a thinner shim"
     :everything_went_in => "try thicker gauges until one doesn't go in"
     :contradictory => "a gauge went in, and one that's no thicker didn't"
-    // No shim could be chosen for such a gap, and it can't be measured once its own is out.
-    :between(_) if valve.shim is none and valve.changes() is none => {
-      width = valve.clearance.high - valve.clearance.low
+    :too_wide_to_pull(width) => {
       limit = aim_text(valve, Span { low: width, high: width })
       "get its gauges within {limit} of each other before you pull its shim"
     }
-    :between(gap) => {
-      chance = recheck.best_chance(plan, at) else return advice_before_pulling(plan.job, valve)
-      range = Lengths.show(chance.gap, gap.unit, :inward)
-      is_risky = scrap.is_at_stake(plan)
-        and scrap.some_reading_leaves_more(
-          plan,
-          at,
-          Lengths.as_shown(chance.gap, gap.unit, :inward),
-        )
-      "a reading within {range} would {promise_text(chance.gain, is_risky)}"
-    }
+    :could_gain(promise) => "a reading within {promise_text(promise)}"
+    :too_rough_for_shop => "measure it as closely as you can before you pull its shim, or the shop may have no size for it"
   }
 }
 
-// Once an unsolved valve's shim is out, it's too late to find that the shop needs a closer reading.
-fn advice_before_pulling(job: Job, valve: Valve) -> Text? {
-  if valve.shim is not none or valve.is_good() { return none }
-  if not shop.is_too_coarse(job.shop, try valve.changes()) { return none }
-  "measure it as closely as you can before you pull its shim, or the shop may have no size for it"
-}
-
-fn pull_list(job: Job, lines: Str) -> Text {
+fn pull_list(job: Job, pulls: [Pull?]) -> Text {
   if job.valves.all(valve => valve.shim is not none) { return "" }
+  lines = advice_lines(job, pulls, pull_text)
   if lines.is_empty() { return "Pull and read: nothing\n" }
   "Pull and read, once the gaps are measured:\n{lines}"
 }
 
-fn pull_advice(plan: Plan, at: Size) -> Text? {
-  valve = plan.job.valves[at]
-  if valve.shim is not none { return none }
-  if valve.is_good() {
-    prospect = try pull.best_prospect(plan, at)
-    thicknesses = prospect.thicknesses.map(range => aim_text(valve, range))
-    is_risky = scrap.is_at_stake(plan)
-      and scrap.some_thickness_leaves_more(
-        plan,
-        at,
-        prospect.thicknesses.map(range => Lengths.as_shown(range, valve.clearance.unit, :inward)),
-      )
-    return "a shim of {thicknesses.join(" or ")} would {promise_text(prospect.gain, is_risky)}"
+fn pull_text(valve: Valve, reason: Pull) -> Text {
+  match reason {
+    :needs_change(changes) => "it needs a shim that's {changes_text(valve, changes)}"
+    :could_gain(promise) => "a shim of {promise_text(promise)}"
   }
-
-  "it needs a shim that's {changes_text(valve, try valve.changes())}"
 }
 
 fn changes_text(valve: Valve, changes: Span) -> Text {
@@ -188,18 +161,20 @@ fn changes_text(valve: Valve, changes: Span) -> Text {
   "{aim_text(valve, thinning)} thinner or {aim_text(valve, thickening)} thicker"
 }
 
-// A line for each valve that there's advice for, in the sheet's order.
-fn advice_lines(job: Job, advise: fn(Size) -> Text?) -> Text {
+// A line for each valve that has a reason to be listed.
+fn advice_lines<T>(job: Job, reasons: [T?], words_for: fn(Valve, T) -> Text) -> Text {
   var lines = ""
   for at, valve in job.valves {
-    if advise(at) is some(advice) { lines.add("  {valve.name}: {advice}\n") }
+    if reasons[at] is some(reason) { lines.add("  {valve.name}: {words_for(valve, reason)}\n") }
   }
 
   lines
 }
 
-fn promise_text(gain: Gain, could_leave_scrap: Bool) -> Text {
-  gain_text(gain) + if could_leave_scrap { ", but could leave a scrap shim in" } else { "" }
+fn promise_text(promise: Promise) -> Text {
+  ranges = promise.ranges.map(range => Lengths.show(range, promise.unit, :inward))
+  warning = if promise.could_leave_scrap { ", but could leave a scrap shim in" } else { "" }
+  "{ranges.join(" or ")} would {gain_text(promise.gain)}{warning}"
 }
 
 fn gain_text(gain: Gain) -> Text {
@@ -237,6 +212,10 @@ fn aim_text(valve: Valve, range: Span) -> Text {
 fn known_gap(valve: Valve) -> Measurement {
   :between(gap) = valve.gap() else panic("only a known gap is shown")
   gap
+}
+
+fn known_shim(valve: Valve) -> read Shim {
+  valve.shim else panic("only a shim that's been read is shown")
 }
 
 fn indented(text: Str) -> Text { text.lines().map(line => "  {line}\n").join("") }

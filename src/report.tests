@@ -385,12 +385,12 @@ test "each printed range gives the printed gain in the model, though inches are 
   var inch_count = 0
   for seed in 500..800 {
     garage = model.mixed_garage(u64(seed), 1 + seed % 4)
-    printed = recheck_list(Plan(garage.job()))
+    printed = write(Plan(garage.job()))
     for at in 0..garage.valves.size {
       (best, widest) = garage.best_reading(at)
-      advice = printed.lines().filter_map(line => line.strip_prefix("  v{at}: a reading within "))
-      expect advice.size == if best > no_gain { 1 } else { 0 }
-      (range, promise) = (advice.first() else continue).cut(' ')
+      lines = printed.lines().filter_map(line => line.strip_prefix("  v{at}: a reading within "))
+      expect lines.size == if best > no_gain { 1 } else { 0 }
+      (range, promise) = (lines.first() else continue).cut(' ')
       expect promise == "would {gain_in_words(best)}"
 
       // Rounding may take up to 0.0001in off each end.
@@ -408,12 +408,12 @@ test "each printed thickness gives the printed gain in the model, though inches 
   var inch_count = 0
   for seed in 600..1200 {
     garage = model.partly_read_garage(u64(seed), 2 + seed % 4)
-    plan = Plan(garage.job())
+    printed = write(Plan(garage.job()))
     for at, valve in garage.valves {
       if valve.shim is not none or not valve.is_good() { continue }
-      advice = pull_advice(plan, at) else continue
+      line = line_for(printed, "Pull", at) else continue
       (best, ranges) = garage.best_thicknesses(at)
-      (thicknesses, promise) = advice.trim_prefix("a shim of ").cut_text(" would ")
+      (thicknesses, promise) = line.trim_prefix("a shim of ").cut_text(" would ")
       expect promise == gain_in_words(best)
 
       named = thicknesses.split_text(" or ").map(range => Lengths.read(range))

@@ -68,6 +68,9 @@ pub fn Valve.is_in_tolerance(self) -> Bool {
 // Whether the valve can be left alone.
 pub fn Valve.is_good(self) -> Bool { @is_in_tolerance() and not @is_scrap }
 
+// Whether the valve needs another shim, and can't be given one until its own has been read.
+pub fn Valve.is_unread_and_unsolved(self) -> Bool { @shim is none and not @is_good() }
+
 // How much thicker than its own shim another may be, which is negative for a thinner one. It's none
 // if the gap has no range, or a wider one than the clearance.
 pub fn Valve.changes(self) -> Span? {
