@@ -1,11 +1,11 @@
 // Decides what the mechanic is told besides his swaps and purchases: why a valve is unsolved, which
 // gaps to measure again and which shims to pull. Each case here is one line, which report.stet
 // puts into words.
-import ./job { Job }
+import ./job { Gain, Job }
 import ./lengths { Lengths, Mm, Span, Unit }
 import ./plan { Plan }
 import ./pull
-import ./recheck { Gain }
+import ./recheck
 import ./scrap
 import ./shop { usual_sizes }
 import ./valve { Valve }

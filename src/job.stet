@@ -39,8 +39,10 @@ pub fn Choice.shim(self, valve: Size) -> Size? {
 }
 
 // Purchases all count the same and compete for nothing, so in a plan any one can stand for another.
+pub spec fn is_like(a: Choice, b: Choice) -> Bool { a == b or (a is :buy(_) and b is :buy(_)) }
+
 pub spec fn is_on(menu: [Choice], choice: Choice) -> Bool {
-  if choice is :buy(_) { menu.any(listed => listed is :buy(_)) } else { menu.has(choice) }
+  any listed in menu { is_like(listed, choice) }
 }
 
 pub spec fn Job.allows(self, at: Int, choice: Choice) -> Bool {
@@ -103,7 +105,7 @@ pub fn Job.choices(self, at: Size) -> List<Choice> {
   choices
 }
 
-// Each valve's choices.
+// Each valve's menu, which is the list of its choices.
 pub fn Job.menus(self) -> List<List<Choice>> { List.filled_by(@valves.size, at => @choices(at)) }
 
 // One purchase costs more than disturbing every valve, and one unsolved valve costs more than
@@ -136,5 +138,21 @@ pub fn score(choices: [Choice]) -> Score {
     unsolved: choices.count(choice => choice is :unsolved),
     purchases: choices.count(choice => choice is :buy(_)),
     disturbed: choices.count(choice => choice is :reuse(_) | :buy(_)),
+  }
+}
+
+// How much better one score is than another, as the mechanic is told it. Only the first count that
+// changes is given, so the others are 0. Gains compare by their fields, in order.
+pub data Gain { solved: Int = 0, purchases: Int = 0, swaps: Int = 0 }
+
+Gain is Ordered
+
+pub fn gain(before: Score, after: Score) -> Gain {
+  if after.unsolved != before.unsolved {
+    Gain { solved: before.unsolved - after.unsolved }
+  } else if after.purchases != before.purchases {
+    Gain { purchases: before.purchases - after.purchases }
+  } else {
+    Gain { swaps: before.disturbed - after.disturbed }
   }
 }

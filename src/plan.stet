@@ -21,6 +21,11 @@ pub spec fn uses_shims_once(choices: [Choice]) -> Bool {
   }
 }
 
+// Whether no valve ends up with this shim.
+pub spec fn is_left_over(choices: [Choice], shim: Size) -> Bool {
+  every valve, choice in choices { choice.shim(valve) != shim }
+}
+
 // Whether these choices could be carried out, and every shim that they accept would be in
 // tolerance.
 pub spec fn is_sound(job: Job, choices: [Choice]) -> Bool {
@@ -182,6 +187,21 @@ pub fn best_from(job: Job, menus: [List<Choice>]) -> List<Choice> {
   if not prices_support(job, menus, choices, prices) { panic("the matching is the cheapest") }
   proof supported_is_best(job, menus, choices, prices)
   choices
+}
+
+// Whether `other` is the valve's choice already, or a shim that the plan leaves over.
+pub fn could_stand_in(choices: [Choice], at: Size, other: Choice) -> Bool {
+  require at < choices.size
+  claim result
+    == (other == choices[at] or (other is :reuse(number) and is_left_over(choices, number)))
+
+  if other == choices[at] { return true }
+  :reuse(number) = other else return false
+  for valve, choice in choices {
+    if choice.shim(valve) == number { return false }
+  }
+
+  true
 }
 
 fn shares_a_shim(choices: [Choice]) -> Bool {

@@ -5,10 +5,10 @@
 // good valve is refilled with something else. Each taker is tried in turn.
 part proofs/trades
 
-import ./job { Choice, Job, is_on, score }
+import ./findings { is_exact, is_read, is_unread_and_good, reading_adds_choices, thinnest }
+import ./job { Choice, Gain, Job, gain, is_like, is_on, score }
 import ./lengths { Mm, Span, are_apart, covers, merged }
-import ./plan { Plan, best_from, follows, is_sound, uses_shims_once }
-import ./recheck { Gain, gain, is_like }
+import ./plan { Plan, best_from, could_stand_in, follows, is_left_over, is_sound, uses_shims_once }
 import ./shop { NewShim, replaces }
 
 // If the shim is exactly one of these thicknesses, the best plan has this gain.
@@ -17,22 +17,6 @@ pub data Prospect { thicknesses: List<Span>, gain: Gain }
 // The unread shim of `donor` could go to `taker` if its thickness is in `wanted`. A refill would
 // then have to be thicker than it by one of `changes`.
 data Trade { donor: Size, taker: Size, wanted: Span, changes: Span }
-
-// Whether `later` is the same job, except that one valve's shim is now known, if only to a range.
-pub spec fn is_read(job: Job, at: Size, later: Job) -> Bool {
-  at < job.valves.size == later.valves.size
-    and (every other in 0..job.valves.size {
-      other == at or later.valves[other] == job.valves[other]
-    })
-    and later.spares == job.spares
-    and later.shop == job.shop
-    and later.valves[at].is_scrap == job.valves[at].is_scrap
-    and later.valves[at].clearance == job.valves[at].clearance
-    and later.valves[at].go == job.valves[at].go
-    and later.valves[at].no_go == job.valves[at].no_go
-    and later.valves[at].shim is some(shim)
-    and shim.thickness.low > 0
-}
 
 // The most that reading this one shim could gain, and every thickness that gains it.
 pub fn best_prospect(plan: Plan, at: Size) -> Prospect? {
@@ -238,21 +222,6 @@ fn refills_that_reach(plan: Plan, trade: Trade, refills: [Choice], target: Gain)
   }
 
   found
-}
-
-// Whether this is the valve's choice already, or a shim that the plan leaves over.
-pub fn could_stand_in(choices: [Choice], at: Size, refill: Choice) -> Bool {
-  require at < choices.size
-  claim result
-    == (refill == choices[at] or (refill is :reuse(number) and is_left_over(choices, number)))
-
-  if refill == choices[at] { return true }
-  :reuse(number) = refill else return false
-  for valve, choice in choices {
-    if choice.shim(valve) == number { return false }
-  }
-
-  true
 }
 
 // The thicknesses of the unread shim for which the trade works with one of these refills. A

@@ -2,7 +2,8 @@
 // give a better plan.
 part proofs/chances
 
-import ./job { Choice, Job, Score, score }
+import ./findings { is_closer, is_remeasured, reading_changes_one_valve, would_solve }
+import ./job { Choice, Gain, Job, Score, gain, is_like, score }
 import ./lengths { Mm, Span }
 import ./plan { Plan, best_from, follows, is_sound, uses_shims_once }
 import ./shop { NewShim, Sizes }
@@ -10,44 +11,11 @@ import ./valve { Valve }
 
 pub spec fn width(range: Span) -> Int { range.high.units - range.low.units }
 
-// What the mechanic is told that a new reading would do for him. Only the first count that changes
-// is given, so the others are 0. Gains compare by their fields, in order.
-pub data Gain { solved: Int = 0, purchases: Int = 0, swaps: Int = 0 }
-
-Gain is Ordered
-
-pub fn gain(before: Score, after: Score) -> Gain {
-  if after.unsolved != before.unsolved {
-    Gain { solved: before.unsolved - after.unsolved }
-  } else if after.purchases != before.purchases {
-    Gain { purchases: before.purchases - after.purchases }
-  } else {
-    Gain { swaps: before.disturbed - after.disturbed }
-  }
-}
-
 // If a new reading lies within `gap`, the best plan has this gain.
 pub data Chance { gap: Span, gain: Gain }
 
 // A choice that isn't safe yet, but would be if a new reading lay within `gap`.
 pub data Hope { choice: Choice, gap: Span }
-
-// Whether `later` is the same job, except that one valve has new gauges, which put its gap
-// somewhere in `range`.
-pub spec fn is_remeasured(job: Job, at: Size, range: Span, later: Job) -> Bool {
-  at < job.valves.size == later.valves.size
-    and (every other in 0..job.valves.size {
-      other == at or later.valves[other] == job.valves[other]
-    })
-    and later.spares == job.spares
-    and later.shop == job.shop
-    and later.valves[at].shim == job.valves[at].shim
-    and later.valves[at].is_scrap == job.valves[at].is_scrap
-    and later.valves[at].clearance == job.valves[at].clearance
-    and later.valves[at].gap() is :between(reading)
-    and range.low <= reading.low
-    and reading.high <= range.high
-}
 
 // The most that a closer reading of this valve could gain. If several readings gain that much, this
 // is the widest.

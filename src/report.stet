@@ -2,10 +2,9 @@
 // them. A gap is shown in its gauge's unit, and a shim in its own.
 import unicode
 import ./advice { Advice, Obstacle, Promise, Pull, Recheck, Shopping }
-import ./job { Job }
+import ./job { Gain, Job }
 import ./lengths { Lengths, Measurement, Span }
 import ./plan { Plan }
-import ./recheck { Gain }
 import ./shop { NewShim }
 import ./valve { Shim, Valve }
 

@@ -4,11 +4,13 @@
 // There are too many readings and thicknesses to plan for each, so a few stand for the rest.
 part proofs/options
 
-import ./job { Choice, Job, is_on, score }
+import ./findings {
+  is_closer, is_exact, is_read, is_remeasured, is_unread_and_good, thinnest, would_solve,
+}
+import ./job { Choice, Job, is_like, is_on, score }
 import ./lengths { Length, Measurement, Mm, Span, covers }
-import ./plan { Plan, best_from, follows, is_sound, uses_shims_once }
-import ./pull { could_stand_in, is_exact, is_left_over, is_read, thinnest }
-import ./recheck { hopes_for, is_closer, is_like, is_remeasured, would_solve }
+import ./plan { Plan, best_from, could_stand_in, follows, is_left_over, is_sound, uses_shims_once }
+import ./recheck { hopes_for }
 import ./shop { NewShim, replaces }
 import ./valve { Shim }
 
@@ -138,7 +140,7 @@ pub fn some_thickness_leaves_more(plan: Plan, at: Size, ranges: [Span]) -> Bool 
 
 // These thicknesses have the same takers, so only the choices at the shim's own valve differ.
 fn some_in_group_leaves_more(plan: Plan, at: Size, group: [Mm]) -> Bool {
-  proved require pull.is_unread_and_good(plan.job, at)
+  proved require is_unread_and_good(plan.job, at)
   proved require every own in group { own > 0 and has_same_takers(plan.job, own, group[0]) }
   claim result or is_group_cleared(plan, at, group)
 

@@ -2,13 +2,6 @@
 // valve has, so a plan that's made after one is a plan for the old job with one hope come true.
 part of recheck
 
-// Whether another shim would be safe in a valve whose gap was in `reading`.
-spec fn suits(valve: Valve, reading: Span, thickness: Span) -> Bool {
-  valve.shim is some(own)
-    and reading.low + own.thickness.low - thickness.high >= valve.clearance.low
-    and reading.high + own.thickness.high - thickness.low <= valve.clearance.high
-}
-
 // How much of `gap` another shim would be safe for. It's negative if that's none of it.
 spec fn suited_width(valve: Valve, gap: Span, thickness: Span) -> Int {
   own = valve.shim else return -1
@@ -16,27 +9,6 @@ spec fn suited_width(valve: Valve, gap: Span, thickness: Span) -> Int {
   high = valve.clearance.high.units - own.thickness.high.units + thickness.low.units
   min(gap.high.units, high) - max(gap.low.units, low)
 }
-
-// Whether a choice would solve a valve, if its gap was in `reading`.
-pub spec fn would_solve(job: Job, at: Size, reading: Span, choice: Choice) -> Bool {
-  at < job.valves.size and match choice {
-    :keep => not job.valves[at].is_scrap and job.valves[at].clearance.span().contains(reading)
-    :unsolved => false
-    :reuse(number) => number != at
-      and number < job.shim_count()
-      and job.shim(number) is some(shim)
-      and suits(job.valves[at], reading, shim.thickness.span())
-    :buy(shim) => shop.is_sold(job.shop, shim) and suits(job.valves[at], reading, shim.thickness())
-  }
-}
-
-pub spec fn is_closer(job: Job, at: Size, reading: Span) -> Bool {
-  at < job.valves.size
-    and job.valves[at].gap() is :between(gap)
-    and gap.low <= reading.low < reading.high <= gap.high
-}
-
-pub spec fn is_like(a: Choice, b: Choice) -> Bool { a == b or (a is :buy(_) and b is :buy(_)) }
 
 // Whether the valve has a choice like this already, or a hope like it that's at least as wide.
 spec fn is_foreseen(job: Job, at: Size, hopes: [Hope], reading: Span, choice: Choice) -> Bool {
@@ -88,22 +60,6 @@ spec fn reaches(job: Job, at: Size, hopes: [Hope], target: Score) -> Bool {
 spec fn is_floor(job: Job, at: Size, hopes: [Hope], floor: Score) -> Bool {
   every choices: List<Choice> {
     if is_hoped(job, at, hopes, choices) { floor <= score(choices) }
-  }
-}
-
-// A new reading changes nothing at the other valves, and only adds choices at its own.
-pub proof fn reading_changes_one_valve(job: Job, at: Size, range: Span, later: Job) {
-  require is_remeasured(job, at, range, later)
-  claim every valve in 0..job.valves.size {
-    every choice: Choice {
-      valve == at or later.allows(valve, choice) == job.allows(valve, choice)
-    }
-  }
-
-  claim every choice: Choice {
-    if later.valves[at].gap() is :between(reading) and choice is not :unsolved {
-      later.allows(at, choice) == would_solve(job, at, reading.span(), choice)
-    }
   }
 }
 

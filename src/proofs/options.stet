@@ -161,7 +161,7 @@ proof fn reading_is_stood_for(
   require every index, option in options { is_menu_after(plan.job, at, readings[index], option) }
   claim is_as_clean(plan, later) or any option in options { stands_for(menus, at, option, later) }
 
-  recheck.reading_changes_one_valve(plan.job, at, range, later.job)
+  findings.reading_changes_one_valve(plan.job, at, range, later.job)
   choice = later.choices[at]
   if choice is :buy(_) {
     purchase_is_as_clean(plan, at, later, range_list(0, menus.size).map(valve => valve == at))
@@ -372,7 +372,7 @@ spec fn is_menu_if_read(job: Job, at: Size, own: Mm, menu: [Choice]) -> Bool {
 }
 
 proof fn read_valve_choices(job: Job, at: Size, own: Mm, later: Job) {
-  require pull.is_unread_and_good(job, at), is_read_as(job, at, own, later)
+  require is_unread_and_good(job, at), is_read_as(job, at, own, later)
   claim every choice: Choice {
     later.allows(at, choice) == (choice is :keep or would_refill(job, at, own, choice))
   }
@@ -387,14 +387,14 @@ proof fn thickness_is_stood_for(
   option: [Choice],
   later: Plan,
 ) {
-  require pull.is_unread_and_good(job, at), is_read_like(job, at, own, later.job)
+  require is_unread_and_good(job, at), is_read_like(job, at, own, later.job)
   require is_read(job, at, tried),
     is_exact(tried, at),
     has_same_takers(job, own, thinnest(tried, at))
   require are_menus(tried, menus), is_menu_if_read(job, at, own, option)
   claim stands_for(menus, at, option, later)
 
-  pull.reading_adds_choices(job, at, later.job)
+  findings.reading_adds_choices(job, at, later.job)
   read_valve_choices(job, at, thinnest(later.job, at), later.job)
   prove every valve in 0..job.valves.size {
     every choice: Choice {

@@ -2,23 +2,6 @@
 // its own valve take others. So a plan that gains by it is a plan for the old job, with one trade.
 part of pull
 
-pub spec fn is_unread_and_good(job: Job, at: Size) -> Bool {
-  at < job.valves.size and job.valves[at].shim is none and job.valves[at].is_good()
-}
-
-// The least that a valve's shim could measure, which is its thickness if that's exact.
-pub spec fn thinnest(job: Job, at: Size) -> Mm {
-  valve = job.valves.get(at) else return 0
-  shim = valve.shim else return 0
-  shim.thickness.low
-}
-
-pub spec fn is_exact(job: Job, at: Size) -> Bool {
-  at < job.valves.size
-    and job.valves[at].shim is some(shim)
-    and shim.thickness.low == shim.thickness.high
-}
-
 // Whether each of the prospect's thicknesses gains at least as much as it says.
 spec fn delivers(plan: Plan, at: Size, prospect: Prospect) -> Bool {
   every later: Plan {
@@ -111,20 +94,6 @@ spec fn is_ceiling(plan: Plan, trade: Trade, refills: [Choice], most: Gain) -> B
   }
 }
 
-// At the other valves, reading a shim only adds the choice of taking it.
-pub proof fn reading_adds_choices(job: Job, at: Size, later: Job) {
-  require is_unread_and_good(job, at), is_read(job, at, later)
-  claim every valve in 0..job.valves.size {
-    every choice: Choice {
-      valve == at
-        or choice == :reuse(at)
-        or later.allows(valve, choice) == job.allows(valve, choice)
-    }
-  }
-
-  claim later.valves[at].gap() == job.valves[at].gap()
-}
-
 // A shim that's only known to be in a range suits no more than its thinnest would.
 proof fn later_trade_works(job: Job, trade: Trade, later: Plan) {
   require is_real(job, trade), is_read(job, trade.donor, later.job)
@@ -158,10 +127,6 @@ proof fn stand_in_reaches(
 
   refilled = choices.with_item_at(trade.donor, refill)
   prove is_traded(plan.job, trade, refilled)
-}
-
-pub spec fn is_left_over(choices: [Choice], shim: Size) -> Bool {
-  every valve, choice in choices { choice.shim(valve) != shim }
 }
 
 proof fn working_refill_delivers(
