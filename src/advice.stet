@@ -6,7 +6,7 @@ import ./lengths { Lengths, Mm, Span, Unit }
 import ./plan { Plan }
 import ./pull
 import ./recheck
-import ./scrap
+import ./scrap_warning
 import ./shop { usual_sizes }
 import ./valve { Valve }
 
@@ -115,11 +115,11 @@ fn could_leave_more_scrap(
   ranges: [Span],
   unit: Unit,
 ) -> Bool {
-  if not scrap.is_at_stake(plan) { return false }
+  if not scrap_warning.is_at_stake(plan) { return false }
   shown = ranges.map(range => Lengths.as_shown(range, unit, :inward))
   match finding {
-    :reading => shown.any(range => scrap.some_reading_leaves_more(plan, at, range))
-    :thickness => scrap.some_thickness_leaves_more(plan, at, shown)
+    :reading => shown.any(range => scrap_warning.some_reading_leaves_more(plan, at, range))
+    :thickness => scrap_warning.some_thickness_leaves_more(plan, at, shown)
   }
 }
 

@@ -1,6 +1,6 @@
 // How a job changes when the mechanic finds out more about one valve, by measuring its gap again or
-// by reading its shim. These are the terms in which recheck.stet, pull.stet and scrap.stet make
-// their claims. Nothing here runs.
+// by reading its shim. These are the terms in which recheck.stet, pull.stet and scrap_warning.stet
+// make their claims. Nothing here runs.
 import ./job { Choice, Job }
 import ./lengths { Mm, Span }
 import ./shop

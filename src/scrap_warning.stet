@@ -1,8 +1,10 @@
-// Finds whether a gain could cost a scrap valve its new shim. That valve counts as one like any
-// other, so the plan that's made after a new reading may solve another in its place.
+// Finds whether a gain needs the warning that it could leave a scrap shim in. A scrap valve counts
+// as one like any other, so the plan that's made after a new reading may solve another in its
+// place. The rules for scrap shims themselves are in `Valve.is_good`, `Job.shim` and `Job.offers`.
 //
-// There are too many readings and thicknesses to plan for each, so a few stand for the rest.
-part proofs/options
+// There are too many readings and thicknesses to plan for each, so a few stand for the rest. Each
+// of those gives its valve a new menu.
+part proofs/menus
 
 import ./findings {
   is_closer, is_exact, is_read, is_remeasured, is_unread_and_good, thinnest, would_solve,
@@ -63,26 +65,29 @@ pub fn some_reading_leaves_more(plan: Plan, at: Size, range: Span) -> Bool {
   }
 
   readings = readings_to_try(plan.job, at, range)
-  var later = copy plan.job, options = List<List<Choice>>()
+  var later = copy plan.job, new_menus = List<List<Choice>>()
   for index, reading in readings {
-    invariant options.size == index
-    invariant every done in 0..index { is_menu_after(plan.job, at, readings[done], options[done]) }
+    invariant new_menus.size == index
+    invariant every done in 0..index {
+      is_menu_after(plan.job, at, readings[done], new_menus[done])
+    }
 
     later.valves[at].go = [exactly(reading.low)]
     later.valves[at].no_go = [exactly(reading.high)]
-    options.push(later.choices(at))
+    new_menus.push(later.choices(at))
   }
 
   menus = plan.job.menus()
   prove every other: Plan {
     if is_remeasured(plan.job, at, range, other.job) {
-      is_as_clean(plan, other) or any option in options { stands_for(menus, at, option, other) }
+      is_as_clean(plan, other)
+        or any new_menu in new_menus { stands_for(menus, at, new_menu, other) }
     }
   } by {
-    reading_is_stood_for(plan, at, range, readings, menus, options, other)
+    reading_is_stood_for(plan, at, range, readings, menus, new_menus, other)
   }
 
-  some_option_leaves_more(plan, menus, at, options)
+  some_menu_leaves_more(plan, menus, at, new_menus)
 }
 
 // A wider reading has fewer choices, so the widest that has a plan's choice gets as good a plan and
@@ -144,27 +149,29 @@ fn some_in_group_leaves_more(plan: Plan, at: Size, group: [Mm]) -> Bool {
   proved require every own in group { own > 0 and has_same_takers(plan.job, own, group[0]) }
   claim result or is_group_cleared(plan, at, group)
 
-  var later = copy plan.job, options = List<List<Choice>>()
+  var later = copy plan.job, new_menus = List<List<Choice>>()
   for index, own in group {
     invariant index == 0 or is_read_as(plan.job, at, group[index - 1], later)
-    invariant options.size == index
-    invariant every done in 0..index { is_menu_if_read(plan.job, at, group[done], options[done]) }
+    invariant new_menus.size == index
+    invariant every done in 0..index { is_menu_if_read(plan.job, at, group[done], new_menus[done]) }
 
     later.valves[at].shim = Shim { thickness: exactly(own) }
     proof read_valve_choices(plan.job, at, own, later)
-    options.push(later.choices(at))
+    new_menus.push(later.choices(at))
   }
 
   menus = later.menus()
   prove every other: Plan {
     every index, own in group {
-      if is_read_like(plan.job, at, own, other.job) { stands_for(menus, at, options[index], other) }
+      if is_read_like(plan.job, at, own, other.job) {
+        stands_for(menus, at, new_menus[index], other)
+      }
     }
   } by {
-    thickness_is_stood_for(plan.job, at, later, menus, own, options[index], other)
+    thickness_is_stood_for(plan.job, at, later, menus, own, new_menus[index], other)
   }
 
-  some_option_leaves_more(plan, menus, at, options)
+  some_menu_leaves_more(plan, menus, at, new_menus)
 }
 
 // The thinnest shim in the range, and each one at which a valve gains or loses a choice.
@@ -216,38 +223,40 @@ fn edges(low: Mm, high: Mm, spans: [Span]) -> List<Mm> {
   ([low] + spans.flat_map(span => [span.low, span.high + hair])).filter(edge => low <= edge <= high)
 }
 
-// Whether the best plan leaves more scrap in, if the valve `at` has some one of `options` for its
-// menu.
-fn some_option_leaves_more(
+// Whether the best plan leaves more scrap in, if the valve `at` has some one of `new_menus` in
+// place of its own.
+fn some_menu_leaves_more(
   plan: Plan,
   menus: [List<Choice>],
   at: Size,
-  options: [List<Choice>],
+  new_menus: [List<Choice>],
 ) -> Bool {
   require at < menus.size == plan.job.valves.size
-  claim result or every option in options { is_cleared(plan, menus, at, option) }
+  claim result or every new_menu in new_menus { is_cleared(plan, menus, at, new_menu) }
 
-  var untried = copy options, joined = copy menus
+  var untried = copy new_menus, joined = copy menus
   while not untried.is_empty() {
     invariant joined.size == menus.size
     invariant every valve in 0..menus.size { valve == at or joined[valve] == menus[valve] }
-    invariant every option in options { untried.has(option) or is_cleared(plan, menus, at, option) }
+    invariant every new_menu in new_menus {
+      untried.has(new_menu) or is_cleared(plan, menus, at, new_menu)
+    }
 
-    // A valve takes only one choice, so a single plan can try all the options at once. It's the
-    // best plan for each option that has its choice, or one that's as good.
-    joined[at] = Set.of(untried.flat_map(option => option)).keys()
+    // A valve takes only one choice, so a single plan can try all the new menus at once. It's the
+    // best plan for each one that has its choice, or one that's as good.
+    joined[at] = Set.of(untried.flat_map(new_menu => new_menu)).keys()
     choices = best_from(plan.job, joined)
     if left_in(plan.job, choices) > left_in(plan.job, plan.choices) { return true }
     settled = Set.of(joined[at].filter(choice => is_as_good(choices, at, choice)))
-    prove every option in untried {
-      every choice in option {
-        if settled.has(choice) { is_cleared(plan, menus, at, option) }
+    prove every new_menu in untried {
+      every choice in new_menu {
+        if settled.has(choice) { is_cleared(plan, menus, at, new_menu) }
       }
     } by {
-      option_is_cleared(plan, menus, joined, choices, at, option, choice)
+      menu_is_cleared(plan, menus, joined, choices, at, new_menu, choice)
     }
 
-    untried.retain(option => not option.any(choice => settled.has(choice)))
+    untried.retain(new_menu => not new_menu.any(choice => settled.has(choice)))
   }
 
   false

@@ -1,6 +1,6 @@
-// Why the options that are tried account for every reading and thickness. An option stands for a
+// Why the new menus that are tried account for every reading and thickness. A menu stands for a
 // later plan if it has that plan's choice, and nothing that the later job doesn't allow.
-part of scrap
+part of scrap_warning
 
 spec fn keeps_scrap(job: Job, at: Int, choice: Choice) -> Bool {
   choice is :unsolved and 0 <= at < job.valves.size and job.valves[at].is_scrap
@@ -38,10 +38,10 @@ spec fn is_open(job: Job, at: Size, choice: Choice) -> Bool {
   choice is :unsolved or any like: Choice { is_like(like, choice) and job.allows(at, like) }
 }
 
-spec fn stands_for(menus: [List<Choice>], at: Size, option: [Choice], later: Plan) -> Bool {
+spec fn stands_for(menus: [List<Choice>], at: Size, new_menu: [Choice], later: Plan) -> Bool {
   at < menus.size == later.choices.size
-    and is_on(option, later.choices[at])
-    and (every choice in option { is_open(later.job, at, choice) })
+    and is_on(new_menu, later.choices[at])
+    and (every choice in new_menu { is_open(later.job, at, choice) })
     and every valve, menu in menus {
       valve == at
         or (is_on(menu, later.choices[valve])
@@ -49,9 +49,9 @@ spec fn stands_for(menus: [List<Choice>], at: Size, option: [Choice], later: Pla
     }
 }
 
-spec fn is_cleared(plan: Plan, menus: [List<Choice>], at: Size, option: [Choice]) -> Bool {
+spec fn is_cleared(plan: Plan, menus: [List<Choice>], at: Size, new_menu: [Choice]) -> Bool {
   every later: Plan {
-    if stands_for(menus, at, option, later) { is_as_clean(plan, later) }
+    if stands_for(menus, at, new_menu, later) { is_as_clean(plan, later) }
   }
 }
 
@@ -90,13 +90,13 @@ proof fn stand_in_is_as_clean(
   prove later.job.allows(at, :keep) or later.job.allows(at, :unsolved)
 }
 
-proof fn option_is_cleared(
+proof fn menu_is_cleared(
   plan: Plan,
   menus: [List<Choice>],
   joined: [List<Choice>],
   choices: List<Choice>,
   at: Size,
-  option: [Choice],
+  new_menu: [Choice],
   choice: Choice,
 ) {
   require at < menus.size == joined.size, choices.size == menus.size, uses_shims_once(choices)
@@ -104,17 +104,17 @@ proof fn option_is_cleared(
     valve == at or (joined[valve] == menus[valve] and menus[valve].has(choices[valve]))
   }
 
-  require every other in option { joined[at].has(other) }
+  require every other in new_menu { joined[at].has(other) }
   require every other: List<Choice> {
     if follows(joined, other) { score(choices) <= score(other) }
   }
 
-  require option.has(choice), can_replace_choice(choices, at, choice)
+  require new_menu.has(choice), can_replace_choice(choices, at, choice)
   require scrap_left(plan.job, choices) <= scrap_left(plan.job, plan.choices)
-  claim is_cleared(plan, menus, at, option)
+  claim is_cleared(plan, menus, at, new_menu)
 
   prove every later: Plan {
-    if stands_for(menus, at, option, later) { is_as_clean(plan, later) }
+    if stands_for(menus, at, new_menu, later) { is_as_clean(plan, later) }
   } by {
     prove follows(joined, later.choices)
     stand_in_is_as_clean(plan, choices, at, choice, later)
@@ -152,27 +152,31 @@ proof fn reading_is_stood_for(
   range: Span,
   readings: [Span],
   menus: [List<Choice>],
-  options: [List<Choice>],
+  new_menus: [List<Choice>],
   later: Plan,
 ) {
   require is_remeasured(plan.job, at, range, later.job), are_menus(plan.job, menus)
   require readings.has(range), has_widest_readings(plan.job, at, range, readings)
-  require options.size == readings.size
-  require every index, option in options { is_menu_after(plan.job, at, readings[index], option) }
-  claim is_as_clean(plan, later) or any option in options { stands_for(menus, at, option, later) }
+  require new_menus.size == readings.size
+  require every index, new_menu in new_menus {
+    is_menu_after(plan.job, at, readings[index], new_menu)
+  }
+
+  claim is_as_clean(plan, later)
+    or any new_menu in new_menus { stands_for(menus, at, new_menu, later) }
 
   findings.reading_changes_one_valve(plan.job, at, range, later.job)
   choice = later.choices[at]
   if choice is :buy(_) {
     purchase_is_as_clean(plan, at, later, range_list(0, menus.size).map(valve => valve == at))
   } else if later.job.valves[at].gap() is :between(reading) {
-    prove every index, option in options {
+    prove every index, new_menu in new_menus {
       if readings[index].contains(reading.span())
           and (choice is :unsolved or would_solve(plan.job, at, readings[index], choice)) {
-        stands_for(menus, at, option, later)
+        stands_for(menus, at, new_menu, later)
       }
     } by {
-      prove every other in option { other is :unsolved or later.job.allows(at, other) }
+      prove every other in new_menu { other is :unsolved or later.job.allows(at, other) }
     }
   }
 }
@@ -384,15 +388,15 @@ proof fn thickness_is_stood_for(
   tried: Job,
   menus: [List<Choice>],
   own: Mm,
-  option: [Choice],
+  new_menu: [Choice],
   later: Plan,
 ) {
   require is_unread_and_good(job, at), is_read_like(job, at, own, later.job)
   require is_read(job, at, tried),
     is_exact(tried, at),
     has_same_takers(job, own, thinnest(tried, at))
-  require are_menus(tried, menus), is_menu_if_read(job, at, own, option)
-  claim stands_for(menus, at, option, later)
+  require are_menus(tried, menus), is_menu_if_read(job, at, own, new_menu)
+  claim stands_for(menus, at, new_menu, later)
 
   findings.reading_adds_choices(job, at, later.job)
   read_valve_choices(job, at, thinnest(later.job, at), later.job)
@@ -402,5 +406,5 @@ proof fn thickness_is_stood_for(
     }
   }
 
-  prove every choice in option { is_open(later.job, at, choice) }
+  prove every choice in new_menu { is_open(later.job, at, choice) }
 }
