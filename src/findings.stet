@@ -100,7 +100,7 @@ pub spec fn is_exact(job: Job, at: Size) -> Bool {
 }
 
 // At the other valves, reading a shim only adds the choice of taking it.
-pub proof fn reading_adds_choices(job: Job, at: Size, later: Job) {
+pub proof fn read_shim_adds_choices(job: Job, at: Size, later: Job) {
   require is_unread_and_good(job, at), is_read(job, at, later)
   claim every valve in 0..job.valves.size {
     every choice: Choice {

@@ -5,7 +5,7 @@
 // good valve is refilled with something else. Each taker is tried in turn.
 part proofs/trades
 
-import ./findings { is_exact, is_read, is_unread_and_good, reading_adds_choices, thinnest }
+import ./findings { is_exact, is_read, is_unread_and_good, read_shim_adds_choices, thinnest }
 import ./job { Choice, Gain, Job, gain, is_like, is_on, score }
 import ./lengths { Mm, Span, are_apart, covers, merged }
 import ./plan { Plan, best_from, could_stand_in, follows, is_left_over, is_sound, uses_shims_once }
@@ -66,7 +66,7 @@ pub fn best_prospect(plan: Plan, at: Size) -> Prospect? {
   }
 
   prove every later: Plan {
-    if is_read(plan.job, at, later.job) { is_foreseen(plan, at, best, later) }
+    if is_read(plan.job, at, later.job) { is_within_prospect(plan, at, best, later) }
   } by {
     if not later.choices.has(:reuse(at)) { unwanted_shim_gains_nothing(plan, at, later) }
   }
@@ -173,7 +173,7 @@ fn new_refill(job: Job, trade: Trade) -> NewShim? {
 
 // The best plan if the taker could have the unread shim, and the donor any of these refills.
 fn choices_with(plan: Plan, trade: Trade, refills: [Choice]) -> List<Choice> {
-  proved require is_real(plan.job, trade)
+  proved require is_real_trade(plan.job, trade)
   claim is_traded(plan.job, trade, result)
   claim is_ceiling(plan, trade, refills, gain(plan.score(), score(result)))
   claim refills.has(result[trade.donor]) or plan.score() <= score(result)
@@ -195,17 +195,23 @@ fn choices_with(plan: Plan, trade: Trade, refills: [Choice]) -> List<Choice> {
 
 // The refills with which the trade gains at least `target`.
 fn refills_that_reach(plan: Plan, trade: Trade, refills: [Choice], target: Gain) -> List<Choice> {
-  proved require is_real(plan.job, trade), target > Gain {}
+  proved require is_real_trade(plan.job, trade), target > Gain {}
   proved require every refill in refills { refill is :reuse(_) | :buy(_) }
-  claim every refill in result { refills.has(refill) and reaches(plan, trade, refill, target) }
+  claim every refill in result {
+    refills.has(refill) and refill_reaches(plan, trade, refill, target)
+  }
+
   claim every refill in refills {
-    if reaches(plan, trade, refill, target) { result.has(refill) }
+    if refill_reaches(plan, trade, refill, target) { result.has(refill) }
   }
 
   var untried = copy refills, found = List<Choice>()
   while not untried.is_empty() {
     invariant every refill in untried { refills.has(refill) }
-    invariant every refill in found { refills.has(refill) and reaches(plan, trade, refill, target) }
+    invariant every refill in found {
+      refills.has(refill) and refill_reaches(plan, trade, refill, target)
+    }
+
     invariant every refill in refills { untried.has(refill) or found.has(refill) }
 
     choices = choices_with(plan, trade, untried)
@@ -213,7 +219,7 @@ fn refills_that_reach(plan: Plan, trade: Trade, refills: [Choice], target: Gain)
 
     // This settles most of the spares at once, so that they don't take a plan each.
     settled = untried.filter(refill => could_stand_in(choices, trade.donor, refill))
-    prove every refill in settled { reaches(plan, trade, refill, target) } by {
+    prove every refill in settled { refill_reaches(plan, trade, refill, target) } by {
       stand_in_reaches(plan, trade, choices, refill, target)
     }
 

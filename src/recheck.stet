@@ -79,16 +79,18 @@ fn worst_with_same_gain(before: Score, best: Score) -> Score {
 
 // The position of the hope that ends the shortest run of them that reaches `target`.
 fn first_that_reaches(job: Job, at: Size, hopes: [Hope], target: Score) -> Size {
-  proved require hopes.size > 0, reaches(job, at, hopes, target), not reaches(job, at, [], target)
+  proved require hopes.size > 0,
+    hopes_reach(job, at, hopes, target),
+    not hopes_reach(job, at, [], target)
   claim result < hopes.size
-  claim reaches(job, at, hopes[..result + 1], target)
-    and not reaches(job, at, hopes[..result], target)
+  claim hopes_reach(job, at, hopes[..result + 1], target)
+    and not hopes_reach(job, at, hopes[..result], target)
 
   var too_few = 0, enough = hopes.size
   while too_few + 1 < enough {
     // The answer stays between the two ends.
-    invariant reaches(job, at, hopes[..enough], target)
-      and not reaches(job, at, hopes[..too_few], target)
+    invariant hopes_reach(job, at, hopes[..enough], target)
+      and not hopes_reach(job, at, hopes[..too_few], target)
 
     count = (too_few + enough) / 2
     if score_with(job, at, hopes[..count]) > target { too_few = count } else { enough = count }
@@ -99,7 +101,7 @@ fn first_that_reaches(job: Job, at: Size, hopes: [Hope], target: Score) -> Size 
 
 // The best score if the valve `at` had these hopes as well as its choices.
 fn score_with(job: Job, at: Size, hopes: [Hope]) -> Score {
-  claim reaches(job, at, hopes, result)
+  claim hopes_reach(job, at, hopes, result)
   claim is_floor(job, at, hopes, result)
 
   var menus = job.menus()
@@ -114,7 +116,7 @@ fn score_with(job: Job, at: Size, hopes: [Hope]) -> Score {
 
 pub fn hopes_for(job: Job, at: Size) -> List<Hope> {
   require at < job.valves.size
-  claim every hope in result { is_real(job, at, hope) }
+  claim every hope in result { is_real_hope(job, at, hope) }
   claim every choice: Choice { foresees(job, at, result, choice) }
   claim every choice: Choice { choice is :buy(_) or spans_readings(job, at, result, choice) }
 

@@ -11,20 +11,27 @@ spec fn suited_width(valve: Valve, gap: Span, thickness: Span) -> Int {
 }
 
 // Whether the valve has a choice like this already, or a hope like it that's at least as wide.
-spec fn is_foreseen(job: Job, at: Size, hopes: [Hope], reading: Span, choice: Choice) -> Bool {
+spec fn is_choice_foreseen(
+  job: Job,
+  at: Size,
+  hopes: [Hope],
+  reading: Span,
+  choice: Choice,
+) -> Bool {
   (any known: Choice { is_like(known, choice) and job.allows(at, known) }) or any hope in hopes {
     is_like(hope.choice, choice) and width(reading) <= width(hope.gap)
   }
 }
 
-spec fn is_real(job: Job, at: Size, hope: Hope) -> Bool {
+// Whether a hope's range is a closer reading, and its choice would then solve the valve.
+spec fn is_real_hope(job: Job, at: Size, hope: Hope) -> Bool {
   is_closer(job, at, hope.gap) and would_solve(job, at, hope.gap, hope.choice)
 }
 
 spec fn foresees(job: Job, at: Size, hopes: [Hope], choice: Choice) -> Bool {
   every reading: Span {
     if is_closer(job, at, reading) and would_solve(job, at, reading, choice) {
-      is_foreseen(job, at, hopes, reading, choice)
+      is_choice_foreseen(job, at, hopes, reading, choice)
     }
   }
 }
@@ -40,7 +47,7 @@ pub spec fn spans_readings(job: Job, at: Size, hopes: [Hope], choice: Choice) ->
 }
 
 spec fn are_all_hopes(job: Job, at: Size, hopes: [Hope]) -> Bool {
-  (every hope in hopes { is_real(job, at, hope) })
+  (every hope in hopes { is_real_hope(job, at, hope) })
     and every choice: Choice { foresees(job, at, hopes, choice) }
 }
 
@@ -51,7 +58,8 @@ spec fn is_hoped(job: Job, at: Size, hopes: [Hope], choices: [Choice]) -> Bool {
   }
 }
 
-spec fn reaches(job: Job, at: Size, hopes: [Hope], target: Score) -> Bool {
+// Whether some plan with these hopes scores as well as `target`.
+spec fn hopes_reach(job: Job, at: Size, hopes: [Hope], target: Score) -> Bool {
   any choices: List<Choice> {
     is_hoped(job, at, hopes, choices) and score(choices) <= target
   }
@@ -82,18 +90,18 @@ proof fn later_plan_is_reached(
   require is_closer(job, at, reading), is_remeasured(job, at, reading, later.job)
   require later.job.valves[at].gap() is :between(gap) and gap.span() == reading
   require every hope in hopes[count..] { width(hope.gap) < width(reading) }
-  claim reaches(job, at, hopes[..count], later.score())
+  claim hopes_reach(job, at, hopes[..count], later.score())
 
   // Only this valve's choice can be one that the old job didn't allow.
   reading_changes_one_valve(job, at, reading, later.job)
   choice = later.choices[at]
 
   // The valve's new choice was foreseen, and the one that's like it can take its place.
-  prove is_foreseen(job, at, hopes, reading, choice)
+  prove is_choice_foreseen(job, at, hopes, reading, choice)
   prove every like: Choice {
     if is_like(like, choice)
         and (job.allows(at, like) or any hope in hopes[..count] { hope.choice == like }) {
-      reaches(job, at, hopes[..count], later.score())
+      hopes_reach(job, at, hopes[..count], later.score())
     }
   } by {
     like_choice_stands_in(later.choices, at, like)
@@ -118,7 +126,7 @@ proof fn no_reading_does_better(job: Job, at: Size, hopes: [Hope], floor: Score)
 proof fn wider_reading_does_worse(job: Job, at: Size, hopes: [Hope], index: Size, target: Score) {
   require at < job.valves.size, are_all_hopes(job, at, hopes), index < hopes.size
   require every hope in hopes[index..] { width(hope.gap) <= width(hopes[index].gap) }
-  require not reaches(job, at, hopes[..index], target)
+  require not hopes_reach(job, at, hopes[..index], target)
   claim every later: Plan {
     if job.valves[at].gap() is :between(gap)
         and is_remeasured(job, at, gap.span(), later.job)
@@ -136,8 +144,9 @@ proof fn wider_reading_does_worse(job: Job, at: Size, hopes: [Hope], index: Size
 // If a score takes one more hope to reach, its plan uses that hope, and is sound once it comes
 // true.
 proof fn reading_delivers(job: Job, at: Size, hopes: [Hope], index: Size, target: Score) {
-  require index < hopes.size, is_real(job, at, hopes[index])
-  require reaches(job, at, hopes[..index + 1], target), not reaches(job, at, hopes[..index], target)
+  require index < hopes.size, is_real_hope(job, at, hopes[index])
+  require hopes_reach(job, at, hopes[..index + 1], target),
+    not hopes_reach(job, at, hopes[..index], target)
   claim every later: Plan {
     if is_remeasured(job, at, hopes[index].gap, later.job) { later.score() <= target }
   } by {

@@ -14,7 +14,7 @@ spec fn delivers(plan: Plan, at: Size, prospect: Prospect) -> Bool {
 }
 
 // Whether a plan gains less than the prospect, or as much with a thickness that it names.
-spec fn is_foreseen(plan: Plan, at: Size, prospect: Prospect, later: Plan) -> Bool {
+spec fn is_within_prospect(plan: Plan, at: Size, prospect: Prospect, later: Plan) -> Bool {
   gained = gain(plan.score(), later.score())
   gained < prospect.gain
     or (gained == prospect.gain and covers(prospect.thicknesses, thinnest(later.job, at)))
@@ -26,12 +26,13 @@ spec fn accounts_for(plan: Plan, at: Size, taker: Size, prospect: Prospect) -> B
     if is_read(plan.job, at, later.job)
         and taker < later.choices.size
         and later.choices[taker] == :reuse(at) {
-      is_foreseen(plan, at, prospect, later)
+      is_within_prospect(plan, at, prospect, later)
     }
   }
 }
 
-spec fn is_real(job: Job, trade: Trade) -> Bool {
+// Whether a trade's ranges are those of its two valves.
+spec fn is_real_trade(job: Job, trade: Trade) -> Bool {
   is_unread_and_good(job, trade.donor)
     and trade.taker < job.valves.size
     and job.valves[trade.donor].changes() == trade.changes
@@ -77,7 +78,8 @@ spec fn is_traded(job: Job, trade: Trade, choices: [Choice]) -> Bool {
     }
 }
 
-spec fn reaches(plan: Plan, trade: Trade, refill: Choice, target: Gain) -> Bool {
+// Whether some plan with the trade and this refill gains at least `target`.
+spec fn refill_reaches(plan: Plan, trade: Trade, refill: Choice, target: Gain) -> Bool {
   any choices: List<Choice> {
     is_traded(plan.job, trade, choices)
       and choices[trade.donor] == refill
@@ -96,7 +98,7 @@ spec fn is_ceiling(plan: Plan, trade: Trade, refills: [Choice], most: Gain) -> B
 
 // A shim that's only known to be in a range suits no more than its thinnest would.
 proof fn later_trade_works(job: Job, trade: Trade, later: Plan) {
-  require is_real(job, trade), is_read(job, trade.donor, later.job)
+  require is_real_trade(job, trade), is_read(job, trade.donor, later.job)
   require later.choices[trade.taker] == :reuse(trade.donor)
   claim is_traded(job, trade, later.choices)
   claim works(job, trade, later.choices[trade.donor], thinnest(later.job, trade.donor))
@@ -123,7 +125,7 @@ proof fn stand_in_reaches(
   require gain(plan.score(), score(choices)) >= target
   require is_like(refill, choices[trade.donor])
     or (refill is :reuse(number) and is_left_over(choices, number))
-  claim reaches(plan, trade, refill, target)
+  claim refill_reaches(plan, trade, refill, target)
 
   refilled = choices.with_item_at(trade.donor, refill)
   prove is_traded(plan.job, trade, refilled)
@@ -136,20 +138,20 @@ proof fn working_refill_delivers(
   refill: Choice,
   later: Plan,
 ) {
-  require is_real(plan.job, trade),
+  require is_real_trade(plan.job, trade),
     is_read(plan.job, trade.donor, later.job),
     is_exact(later.job, trade.donor)
   require is_traded(plan.job, trade, choices), is_like(refill, choices[trade.donor])
   require works(plan.job, trade, refill, thinnest(later.job, trade.donor))
   claim later.score() <= score(choices)
 
-  reading_adds_choices(plan.job, trade.donor, later.job)
+  read_shim_adds_choices(plan.job, trade.donor, later.job)
   prove is_sound(later.job, choices.with_item_at(trade.donor, refill))
 }
 
 proof fn trade_delivers(plan: Plan, trade: Trade, refills: [Choice], prospect: Prospect) {
-  require is_real(plan.job, trade)
-  require every refill in refills { reaches(plan, trade, refill, prospect.gain) }
+  require is_real_trade(plan.job, trade)
+  require every refill in refills { refill_reaches(plan, trade, refill, prospect.gain) }
   require every own: Mm {
     if covers(prospect.thicknesses, own) { has_refill(plan.job, trade, refills, own) }
   }
@@ -180,10 +182,10 @@ proof fn trade_is_accounted_for(
   best: [Choice],
   prospect: Prospect,
 ) {
-  require is_real(plan.job, trade), are_all_refills(plan.job, trade, refills)
+  require is_real_trade(plan.job, trade), are_all_refills(plan.job, trade, refills)
   require is_ceiling(plan, trade, refills, prospect.gain)
   require every refill in refills {
-    if reaches(plan, trade, refill, prospect.gain) { best.has(refill) }
+    if refill_reaches(plan, trade, refill, prospect.gain) { best.has(refill) }
   }
 
   require every own: Mm {
@@ -195,14 +197,16 @@ proof fn trade_is_accounted_for(
   prove every later: Plan {
     if is_read(plan.job, trade.donor, later.job)
         and later.choices[trade.taker] == :reuse(trade.donor) {
-      is_foreseen(plan, trade.donor, prospect, later)
+      is_within_prospect(plan, trade.donor, prospect, later)
     }
   } by {
     later_trade_works(plan.job, trade, later)
     prove could_work(plan.job, trade, later.choices[trade.donor])
     if gain(plan.score(), later.score()) >= prospect.gain {
       prove every like in refills {
-        if is_like(like, later.choices[trade.donor]) { reaches(plan, trade, like, prospect.gain) }
+        if is_like(like, later.choices[trade.donor]) {
+          refill_reaches(plan, trade, like, prospect.gain)
+        }
       } by {
         stand_in_reaches(plan, trade, later.choices, like, prospect.gain)
       }
