@@ -2,7 +2,7 @@
 // gaps to measure again and which shims to pull. Each case here is one line, which report.stet
 // puts into words.
 import ./job { Gain, Job }
-import ./lengths { Lengths, Mm, Span, Unit }
+import ./lengths { Length, Lengths, Span, Unit }
 import ./plan { Plan }
 import ./pull
 import ./recheck
@@ -18,7 +18,7 @@ pub type Recheck =
   | nothing_went_in
   | everything_went_in
   | contradictory
-  | too_wide_to_pull(Mm)  // The gauges have to come within this much of each other.
+  | too_wide_to_pull(Length)  // The gauges have to come within this much of each other.
   | could_gain(Promise)
   | too_rough_for_shop
 

@@ -40,6 +40,8 @@ pub port Lengths {
   as_shown(span: Span, unit: Unit, rounding: Rounding) readonly -> Span
 }
 
+pub fn exactly(length: Length) -> Measurement { Measurement { low: length, high: length } }
+
 pub fn Measurement.span(self) -> Span { Span { low: @low, high: @high } }
 
 pub fn Span.contains(self, other: Span) -> Bool { @low <= other.low and other.high <= @high }

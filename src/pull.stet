@@ -9,7 +9,7 @@ import ./findings { is_exact, is_read, is_unread_and_good, read_shim_adds_choice
 import ./job { Choice, Gain, Job, gain, is_like, is_on, score }
 import ./lengths { Mm, Span, are_apart, covers, merged }
 import ./plan { Plan, best_from, could_stand_in, follows, is_left_over, is_sound, uses_shims_once }
-import ./shop { NewShim, replaces }
+import ./shop { NewShim, replaceable_by, replaces }
 
 // If the shim is exactly one of these thicknesses, the best plan has this gain.
 pub data Prospect { thicknesses: List<Span>, gain: Gain }
@@ -115,14 +115,7 @@ fn trade_with(job: Job, donor: Size, taker: Size) -> Trade? {
 }
 
 // The thicknesses of the unread shim for which the trade works with this shim as its refill.
-fn Trade.part_for(self, refill: Span) -> Span? {
-  claim every own: Mm {
-    (result is some(part) and part.low <= own <= part.high)
-      == (@wanted.low <= own <= @wanted.high and replaces(refill, own, @changes))
-  }
-
-  @wanted.part(refill.high - @changes.high, refill.low - @changes.low)
-}
+fn Trade.part_for(self, refill: Span) -> Span? { replaceable_by(refill, @wanted, @changes) }
 
 // Whatever could refill the donor, for some thickness. Purchases all count the same, so one is
 // enough.

@@ -193,7 +193,6 @@ fn suited_part(valve: Valve, gap: Span, thickness: Span) -> Span? {
 // The part of a gap from `low` to `high`. It's none if that's all of it, since there's nothing to
 // find out, or a single width, since no pair of gauges can show that.
 fn doubtful_part(gap: Span, low: Mm, high: Mm) -> Span? {
-  (from, to) = (max(gap.low, low), min(gap.high, high))
-  if from >= to or (from, to) == (gap.low, gap.high) { return none }
-  Span { low: from, high: to }
+  part = try gap.part(low, high)
+  if part == gap or part.low == part.high { none } else { part }
 }

@@ -3,7 +3,7 @@
 import unicode
 import ./advice { Advice, Obstacle, Promise, Pull, Recheck, Shopping }
 import ./job { Gain, Job }
-import ./lengths { Lengths, Measurement, Span }
+import ./lengths { Length, Lengths, Measurement, Span, Unit, exactly }
 import ./plan { Plan }
 import ./shop { NewShim }
 import ./valve { Shim, Valve }
@@ -127,7 +127,7 @@ fn recheck_text(valve: Valve, reason: Recheck) -> Text {
     :everything_went_in => "try thicker gauges until one doesn't go in"
     :contradictory => "a gauge went in, and one that's no thicker didn't"
     :too_wide_to_pull(width) => {
-      limit = aim_text(valve, Span { low: width, high: width })
+      limit = length_text(width, valve.clearance.unit)
       "get its gauges within {limit} of each other before you pull its shim"
     }
     :could_gain(promise) => "a reading within {promise_text(promise)}"
@@ -191,12 +191,14 @@ fn source(job: Job, shim: Size) -> Text {
 }
 
 fn new_shim_text(job: Job, shim: NewShim) -> Text {
-  size = Lengths.show(Span { low: shim.size, high: shim.size }, shim.unit, :outward)
+  size = length_text(shim.size, shim.unit)
   if not shop.has_rougher_twin(job.shop, shim) { return size }
+  "{size} within {length_text(shim.error, shim.unit)}"
+}
 
-  // Rounding inward never changes a single length. It falls back to millimeters instead.
-  error = Lengths.show(Span { low: shim.error, high: shim.error }, shim.unit, :inward)
-  "{size} within {error}"
+// Rounding inward never changes a single length. It falls back to millimeters instead.
+fn length_text(length: Length, unit: Unit) -> Text {
+  Lengths.show(exactly(length).span(), unit, :inward)
 }
 
 fn gap_now(valve: Valve) -> Text { gap_text(valve, known_gap(valve).span()) }

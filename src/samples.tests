@@ -1,10 +1,8 @@
 // Short ways for tests to make their inputs.
 import ./job { Job }
-import ./lengths { Length, Measurement }
+import ./lengths { Length, Measurement, exactly }
 import ./shop { Sizes }
 import ./valve { Shim, Valve }
-
-pub fn exactly(length: Length) -> Measurement { Measurement { low: length, high: length } }
 
 // A valve whose clearance is 0.10 to 0.20 mm.
 pub fn measured(shim: Length, go: Length, no_go: Length) -> Valve {

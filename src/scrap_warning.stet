@@ -10,10 +10,10 @@ import ./findings {
   is_closer, is_exact, is_read, is_remeasured, is_unread_and_good, thinnest, would_solve,
 }
 import ./job { Choice, Job, is_like, is_on, score }
-import ./lengths { Length, Measurement, Mm, Span, covers }
+import ./lengths { Mm, Span, covers, exactly }
 import ./plan { Plan, best_from, could_stand_in, follows, is_left_over, is_sound, uses_shims_once }
 import ./recheck { hopes_for }
-import ./shop { NewShim, replaces }
+import ./shop { NewShim, replaceable_by, replaces }
 import ./valve { Shim }
 
 // The least that two lengths can differ by.
@@ -189,10 +189,8 @@ fn thicknesses_to_try(job: Job, at: Size, range: Span) -> List<Mm> {
   for number in 0..job.shim_count() {
     invariant marks_takers(job, spans) and marks_shop(job, range, changes, spans)
 
-    refill = (job.shim(number) else continue).thickness
-    if range.part(refill.high - changes.high, refill.low - changes.low) is some(part) {
-      spans.push(part)
-    }
+    refill = job.shim(number) else continue
+    if replaceable_by(refill.thickness.span(), range, changes) is some(part) { spans.push(part) }
   }
 
   tried = edges(max(range.low, hair), range.high, spans)
@@ -272,5 +270,3 @@ fn is_as_good(choices: [Choice], at: Size, choice: Choice) -> Bool {
     :keep | :unsolved => choice == choices[at]
   }
 }
-
-fn exactly(length: Length) -> Measurement { Measurement { low: length, high: length } }

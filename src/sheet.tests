@@ -1,4 +1,4 @@
-import ./samples { exactly }
+import ./lengths { exactly }
 
 const start = "clearance in 0.11-0.20mm\nvalve a in shim 2.75mm\n"
 

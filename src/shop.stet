@@ -1,7 +1,7 @@
 // The shims that can be bought.
 part proofs/steps
 
-import ./lengths { Length, Mm, Span, Unit, covers }
+import ./lengths { Length, Mm, Span, Unit, covers, exactly }
 
 // Shims that are sold in even steps, from `thinnest` up to at most `thickest`. Each is within
 // `error` of the size that's marked on it.
@@ -47,11 +47,7 @@ pub fn has_rougher_twin(shop: [Sizes], shim: NewShim) -> Bool {
     if is_sold(shop, twin) and twin.size == shim.size and twin.error > shim.error { result }
   }
 
-  shop.any(sizes => {
-    sizes.error > shim.error
-      and sizes.thinnest <= shim.size <= sizes.thickest
-      and (shim.size - sizes.thinnest).units % sizes.step.units == 0
-  })
+  shop.any(sizes => sizes.error > shim.error and sizes.has_size_in(exactly(shim.size).span()))
 }
 
 // How far a size is from the middle of a range, doubled so that it's exact.
@@ -111,6 +107,16 @@ fn Sizes.has_size_in(self, range: Span) -> Bool {
 // Whether a shim is sure to be thicker than `own` by one of `changes`.
 pub spec fn replaces(shim: Span, own: Mm, changes: Span) -> Bool {
   own + changes.low <= shim.low and shim.high <= own + changes.high
+}
+
+// The thicknesses within `range` that this shim replaces.
+pub fn replaceable_by(shim: Span, range: Span, changes: Span) -> Span? {
+  claim every own: Mm {
+    (result is some(part) and part.low <= own <= part.high)
+      == (range.low <= own <= range.high and replaces(shim, own, changes))
+  }
+
+  range.part(shim.high - changes.high, shim.low - changes.low)
 }
 
 pub spec fn Sizes.can_replace(self, own: Mm, changes: Span) -> Bool {

@@ -1,4 +1,5 @@
-import ./samples { exactly, job_of, measured }
+import ./lengths { exactly }
+import ./samples { job_of, measured }
 
 test "a spare that's listed more than once can serve as many valves as its counts add up to" {
   tight = measured(2.75, 0.05, 0.08)

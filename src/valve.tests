@@ -1,4 +1,5 @@
-import ./samples { exactly, measured, unread }
+import ./lengths { exactly }
+import ./samples { measured, unread }
 
 test "the gap is between the closest gauges, in whatever order they were tried" {
   valve = Valve {
