@@ -1,4 +1,5 @@
-import ./model
+import ./garages
+import ./model_sheet { job_for }
 import ./samples { job_of, measured, scrapped, unread }
 import ./shop { NewShim }
 
@@ -56,7 +57,7 @@ test "a spare goes to the valve that the shop can't serve" {
 
 test "a long chain of swaps beats one purchase" {
   // Each valve could take the next one's shim, and only the first has to change.
-  var valves = List.filled_by(12, at => measured(2.9 - model.hundredths(5 * at), 0.1, 0.15))
+  var valves = List.filled_by(12, at => measured(2.9 - Mm(0.05) * at, 0.1, 0.15))
   valves[0] = measured(2.9, 0.05, 0.15)
   expect Plan(job_of(valves, [2.3])).score() == Score { unsolved: 0, purchases: 0, disturbed: 12 }
 }
@@ -68,32 +69,32 @@ test "the check sees a shim that's in two valves" {
 
 test "no plan that the model tries is better, and its best is as good" {
   for seed in 0..1500 {
-    garage = model.random_garage(u64(seed), seed % 7)
-    Score { unsolved, purchases, disturbed } = Plan(garage.job()).score()
+    garage = garages.random_garage(u64(seed), seed % 7)
+    Score { unsolved, purchases, disturbed } = Plan(job_for(garage)).score()
     expect (unsolved, purchases, disturbed) == garage.best_score()
   }
 }
 
 test "the model agrees for inches, counted spares and several shop lines too" {
   for seed in 0..1000 {
-    garage = model.mixed_garage(u64(seed), 1 + seed % 6)
-    Score { unsolved, purchases, disturbed } = Plan(garage.job()).score()
+    garage = garages.mixed_garage(u64(seed), 1 + seed % 6)
+    Score { unsolved, purchases, disturbed } = Plan(job_for(garage)).score()
     expect (unsolved, purchases, disturbed) == garage.best_score()
   }
 }
 
 test "the model agrees when some shims are unread" {
   for seed in 0..1000 {
-    garage = model.partly_read_garage(u64(seed), 1 + seed % 6)
-    Score { unsolved, purchases, disturbed } = Plan(garage.job()).score()
+    garage = garages.partly_read_garage(u64(seed), 1 + seed % 6)
+    Score { unsolved, purchases, disturbed } = Plan(job_for(garage)).score()
     expect (unsolved, purchases, disturbed) == garage.best_score()
   }
 }
 
 test "the model agrees when some shims are scrap" {
   for seed in 0..1000 {
-    garage = model.worn_garage(u64(seed), 1 + seed % 6)
-    Score { unsolved, purchases, disturbed } = Plan(garage.job()).score()
+    garage = garages.worn_garage(u64(seed), 1 + seed % 6)
+    Score { unsolved, purchases, disturbed } = Plan(job_for(garage)).score()
     expect (unsolved, purchases, disturbed) == garage.best_score()
   }
 }
@@ -101,9 +102,9 @@ test "the model agrees when some shims are scrap" {
 test "no plan that ties in the model takes out more scrap" {
   for seed in 0..2000 {
     // With only one size on sale, valves often go without.
-    var garage = model.worn_garage(u64(seed), 2 + seed % 5)
+    var garage = garages.worn_garage(u64(seed), 2 + seed % 5)
     for edit line in garage.shop { line.sizes.high = line.sizes.low }
-    plan = Plan(garage.job())
+    plan = Plan(job_for(garage))
     var left_in = 0
     for at, valve in garage.valves {
       if valve.is_scrap and plan.choices[at] is :unsolved { left_in += 1 }
@@ -134,6 +135,7 @@ test "a choice that's added to a menu is taken if it helps, and the check counts
 
 test "large plans pass their check" {
   for seed in 0..40 {
-    expect Plan(model.random_garage(u64(seed), 16 + 2 * seed).job()).choices.size == 16 + 2 * seed
+    expect Plan(job_for(garages.random_garage(u64(seed), 16 + 2 * seed))).choices.size
+      == 16 + 2 * seed
   }
 }

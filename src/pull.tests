@@ -1,5 +1,7 @@
 import ./lengths { Length }
-import ./model { Garage, nanometers, no_gain }
+import ./garages
+import ./model { Garage, no_gain }
+import ./model_sheet { job_for, nanometers }
 import ./samples { job_of, measured, scrapped, unread }
 
 fn range(low: Length, high: Length) -> Span { Span { low, high } }
@@ -38,7 +40,7 @@ test "a scrap shim can't take the unread one's place" {
 
 // Returns the prospects of the garage's unread shims.
 fn compare_with_model(garage: Garage) -> List<Prospect> {
-  plan = Plan(garage.job())
+  plan = Plan(job_for(garage))
   var prospects = List<Prospect>()
   for at, valve in garage.valves {
     if valve.shim is not none or not valve.is_good() { continue }
@@ -59,7 +61,7 @@ fn compare_with_model(garage: Garage) -> List<Prospect> {
 test "it agrees with trying every thickness in the model" {
   var prospects = List<Prospect>()
   for seed in 0..600 {
-    prospects += compare_with_model(model.partly_read_garage(u64(seed), 2 + seed % 4))
+    prospects += compare_with_model(garages.partly_read_garage(u64(seed), 2 + seed % 4))
   }
 
   expect prospects.count(prospect => prospect.gain.solved > 0) > 30
@@ -70,7 +72,7 @@ test "it agrees with trying every thickness in the model" {
 test "it agrees with the model when some shims are scrap" {
   var prospects = List<Prospect>()
   for seed in 0..1000 {
-    prospects += compare_with_model(model.worn_garage(u64(seed), 2 + seed % 4))
+    prospects += compare_with_model(garages.worn_garage(u64(seed), 2 + seed % 4))
   }
 
   expect prospects.count(prospect => prospect.gain.solved > 0) > 20

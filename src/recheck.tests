@@ -1,4 +1,6 @@
-import ./model { Garage, nanometers, no_gain }
+import ./garages
+import ./model { Garage, no_gain }
+import ./model_sheet { job_for, nanometers }
 import ./samples { job_of, measured, scrapped }
 
 test "a gap that straddles a limit may not need its swap" {
@@ -21,7 +23,7 @@ test "a gap isn't worth measuring if no answer would help" {
 
 // Returns how many of the garage's gaps are worth measuring again.
 fn compare_with_model(garage: Garage) -> Size {
-  plan = Plan(garage.job())
+  plan = Plan(job_for(garage))
   var chance_count = 0
   for at in 0..garage.valves.size {
     (best, widest) = garage.best_reading(at)
@@ -45,7 +47,7 @@ fn compare_with_model(garage: Garage) -> Size {
 test "it agrees with trying every closer reading in the model" {
   var chance_count = 0
   for seed in 0..500 {
-    chance_count += compare_with_model(model.random_garage(u64(seed), 1 + seed % 4))
+    chance_count += compare_with_model(garages.random_garage(u64(seed), 1 + seed % 4))
   }
 
   expect chance_count > 100
@@ -54,7 +56,7 @@ test "it agrees with trying every closer reading in the model" {
 test "it agrees with the model for inches, inexact gauges and several shop lines with `within`" {
   var chance_count = 0
   for seed in 0..500 {
-    chance_count += compare_with_model(model.mixed_garage(u64(seed), 1 + seed % 4))
+    chance_count += compare_with_model(garages.mixed_garage(u64(seed), 1 + seed % 4))
   }
 
   expect chance_count > 400
@@ -63,7 +65,7 @@ test "it agrees with the model for inches, inexact gauges and several shop lines
 test "it agrees with the model when some shims are unread" {
   var chance_count = 0
   for seed in 0..500 {
-    chance_count += compare_with_model(model.partly_read_garage(u64(seed), 1 + seed % 4))
+    chance_count += compare_with_model(garages.partly_read_garage(u64(seed), 1 + seed % 4))
   }
 
   expect chance_count > 200
@@ -72,7 +74,7 @@ test "it agrees with the model when some shims are unread" {
 test "it agrees with the model when some shims are scrap" {
   var chance_count = 0
   for seed in 0..500 {
-    chance_count += compare_with_model(model.worn_garage(u64(seed), 1 + seed % 4))
+    chance_count += compare_with_model(garages.worn_garage(u64(seed), 1 + seed % 4))
   }
 
   expect chance_count > 200

@@ -1,5 +1,7 @@
 import random
-import ./model { Garage, Tally, hundredth, nanometers, no_gain }
+import ./garages
+import ./model { Garage, Tally, hundredth, no_gain }
+import ./model_sheet { job_for, nanometers }
 import ./sheet
 
 fn report_for(lines: Str) -> Text { write(Plan(sheet.read("clearance c 0.10-0.20mm\n{lines}"))) }
@@ -53,9 +55,9 @@ test "a shim is only called unsold with a word about the sizes that were assumed
 test "if another shop would change the report, it says what it assumed, unless the sheet has one" {
   var changed_count = 0
   for seed in 0..300 {
-    garage = model.mixed_garage(u64(seed), 1 + seed % 3)
-    told = write(Plan(garage.job()))
-    guessed = write(Plan(Garage { ..garage, shop: [] }.job()))
+    garage = garages.mixed_garage(u64(seed), 1 + seed % 3)
+    told = write(Plan(job_for(garage)))
+    guessed = write(Plan(job_for(Garage { ..garage, shop: [] })))
     expect not told.contains("This assumes")
     if guessed != told {
       expect guessed.contains("This assumes steps of 0.05mm.")
@@ -275,8 +277,8 @@ fn line_for(printed: Str, title: Str, at: Size) -> Text? {
 test "every scrap shim is called scrap, in the swap list or under NOT SOLVED, and no other is" {
   var left_count = 0
   for seed in 0..400 {
-    garage = model.worn_garage(u64(seed), 1 + seed % 5)
-    printed = write(Plan(garage.job()))
+    garage = garages.worn_garage(u64(seed), 1 + seed % 5)
+    printed = write(Plan(job_for(garage)))
     for at, valve in garage.valves {
       is_taken_out = section(printed, "Swap list")
         .any(row => row.starts_with("  v{at} ") and row.contains(" scrap "))
@@ -293,8 +295,8 @@ test "every scrap shim is called scrap, in the swap list or under NOT SOLVED, an
 test "an unsolved valve's line blames the shop's exactness just if a marked size would do" {
   var blamed_count = 0
   for seed in 0..800 {
-    garage = model.worn_garage(u64(seed), 1 + seed % 4)
-    printed = write(Plan(garage.job()))
+    garage = garages.worn_garage(u64(seed), 1 + seed % 4)
+    printed = write(Plan(job_for(garage)))
     for at in 0..garage.valves.size {
       line = line_for(printed, "NOT SOLVED", at) else continue
       is_blamed = line.trim_suffix(". The shim in it is scrap")
@@ -310,8 +312,8 @@ test "an unsolved valve's line blames the shop's exactness just if a marked size
 test "the shopping list only looks final if no shim is to be pulled, or unread and unsolved" {
   var unmeasured_count = 0
   for seed in 0..600 {
-    garage = model.worn_garage(u64(seed), 1 + seed % 4)
-    printed = write(Plan(garage.job()))
+    garage = garages.worn_garage(u64(seed), 1 + seed % 4)
+    printed = write(Plan(job_for(garage)))
     last_line = section(printed, "Shopping list").last() else ""
     if not section(printed, "Pull").is_empty() {
       expect last_line == "  Not final: read the shims listed below first."
@@ -334,9 +336,9 @@ fn is_unsolved_and_pulled(printed: Str, at: Size) -> Bool {
 test "a shim that's pulled with no word about its gap has a size, if the shop's go far enough" {
   var pulled_count = 0
   for seed in 0..600 {
-    var garage = model.worn_garage(u64(seed), 1 + seed % 4)
+    var garage = garages.worn_garage(u64(seed), 1 + seed % 4)
     for edit line in garage.shop { line.sizes.high = 127 * 25_400 }
-    printed = write(Plan(garage.job()))
+    printed = write(Plan(job_for(garage)))
     for at in 0..garage.valves.size {
       if not is_unsolved_and_pulled(printed, at) { continue }
       if line_for(printed, "Measure again", at) is not none { continue }
@@ -354,9 +356,9 @@ test "a shim that's pulled with no word about its gap has a size, if the shop's 
 test "only a gap that's too rough for the shop is measured closely, unless it has another line" {
   var asked_count = 0
   for seed in 0..600 {
-    var garage = model.worn_garage(u64(seed), 1 + seed % 4)
+    var garage = garages.worn_garage(u64(seed), 1 + seed % 4)
     if seed % 5 == 0 { garage.shop = [] }
-    printed = write(Plan(garage.job()))
+    printed = write(Plan(job_for(garage)))
     for at in 0..garage.valves.size {
       is_asked = line_for(printed, "Measure again", at) is some(line)
         and line.starts_with("measure it as closely as you can")
@@ -384,8 +386,8 @@ fn gain_in_words(fall: Tally) -> Text {
 test "each printed range gives the printed gain in the model, though inches are rounded" {
   var inch_count = 0
   for seed in 500..800 {
-    garage = model.mixed_garage(u64(seed), 1 + seed % 4)
-    printed = write(Plan(garage.job()))
+    garage = garages.mixed_garage(u64(seed), 1 + seed % 4)
+    printed = write(Plan(job_for(garage)))
     for at in 0..garage.valves.size {
       (best, widest) = garage.best_reading(at)
       lines = printed.lines().filter_map(line => line.strip_prefix("  v{at}: a reading within "))
@@ -407,8 +409,8 @@ test "each printed range gives the printed gain in the model, though inches are 
 test "each printed thickness gives the printed gain in the model, though inches are rounded" {
   var inch_count = 0
   for seed in 600..1200 {
-    garage = model.partly_read_garage(u64(seed), 2 + seed % 4)
-    printed = write(Plan(garage.job()))
+    garage = garages.partly_read_garage(u64(seed), 2 + seed % 4)
+    printed = write(Plan(job_for(garage)))
     for at, valve in garage.valves {
       if valve.shim is not none or not valve.is_good() { continue }
       line = line_for(printed, "Pull", at) else continue
@@ -455,7 +457,7 @@ data Risks { sure: Int = 0, possible: Int = 0, safe: Int = 0 }
 
 // Checks the warning on each line of one list that names a gain.
 fn Risks.check(edit self, garage: Garage, title: Str, scrap_left: fn(Size, Int, Int) -> List<Int>) {
-  printed = write(Plan(garage.job()))
+  printed = write(Plan(job_for(garage)))
   left_now = garage.best_outcome().1
   for at in 0..garage.valves.size {
     line = line_for(printed, title, at) else continue
@@ -476,7 +478,7 @@ fn Risks.check(edit self, garage: Garage, title: Str, scrap_left: fn(Size, Int, 
 test "a line to measure again warns just if some reading that it names leaves more scrap in" {
   set_time_limit(120s)
   var risks = Risks {}
-  for garage in model.risky_garages(1000, is_first_unread: false) {
+  for garage in garages.risky_garages(1000, is_first_unread: false) {
     risks.check(garage, "Measure", (at, low, high) => garage.scrap_left_by_readings(at, low, high))
   }
 
@@ -486,7 +488,7 @@ test "a line to measure again warns just if some reading that it names leaves mo
 test "a line to pull warns just if some thickness that it names leaves more scrap in" {
   set_time_limit(120s)
   var risks = Risks {}
-  for garage in model.risky_garages(1000, is_first_unread: true) {
+  for garage in garages.risky_garages(1000, is_first_unread: true) {
     risks.check(garage, "Pull", (at, low, high) => garage.scrap_left_by_thicknesses(at, low, high))
   }
 
