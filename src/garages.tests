@@ -128,8 +128,9 @@ fn Range.moved(self, shift: Int) -> Range {
 // Whether more scrap is left in after one of a few narrow readings of the first valve, or one of a
 // few thicknesses if its shim is unread.
 fn Garage.is_risky(self) -> Bool {
-  (valve, ((unsolved, _, _), scrap)) = (@valves[0], @best_outcome())
-  if scrap == unsolved or (valve.shim is none and not valve.is_good()) { return false }
+  (valve, now) = (@valves[0], @best_outcome())
+  (unsolved, _, _) = now.score
+  if now.scrap_left == unsolved or (valve.shim is none and not valve.is_good()) { return false }
   var probes = List<ModelValve>()
   if valve.shim is none {
     for thickness in 255..285 {
@@ -141,7 +142,7 @@ fn Garage.is_risky(self) -> Bool {
     }
   }
 
-  probes.any(probe => @with_valve(0, probe).best_outcome().1 > scrap)
+  probes.any(probe => @with_valve(0, probe).best_outcome().scrap_left > now.scrap_left)
 }
 
 // A third of the time, this rounds both ends down to half a thou.

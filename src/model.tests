@@ -29,6 +29,16 @@ pub type Tally = (Int, Int, Int)
 
 pub const no_gain: Tally = (0, 0, 0)
 
+// A plan's score, and how many scrap shims it leaves in. The lower one is better.
+pub data Outcome { score: Tally, scrap_left: Int }
+
+Outcome is Ordered
+
+// What a closer reading gains, and how wide it is.
+pub data Reading { gain: Tally, width: Int }
+
+Reading is Ordered
+
 pub fn ModelValve.gap(self) -> Range { Range { low: @go.low, high: @no_go.high } }
 
 // The same valve, after exact gauges have put its gap from `low` to `high`.
@@ -98,10 +108,10 @@ pub fn Garage.is_too_rough(self, at: Size) -> Bool {
 }
 
 // The fewest unsolved valves, then the fewest purchases, then the fewest valves disturbed.
-pub fn Garage.best_score(self) -> Tally { @best_outcome().0 }
+pub fn Garage.best_score(self) -> Tally { @best_outcome().score }
 
 // The best score, and the fewest scrap shims that a plan with that score leaves in.
-pub fn Garage.best_outcome(self) -> (Tally, Int) {
+pub fn Garage.best_outcome(self) -> Outcome {
   @outcomes(@shims(), @on_sale(), 0, []).min() else panic("doing nothing is a plan")
 }
 
@@ -112,28 +122,30 @@ fn Garage.outcomes(
   on_sale: [Range],
   at: Int,
   taken: List<Int>,
-) -> List<(Tally, Int)> {
-  valve = @valves.get(at) else return [((0, 0, 0), 0)]
-  var outcomes = List<(Tally, Int)>()
+) -> List<Outcome> {
+  valve = @valves.get(at) else return [Outcome { score: (0, 0, 0), scrap_left: 0 }]
+  var outcomes = List<Outcome>()
   for number, shim in shims {
     if taken.has(number) or (number != at and not valve.is_good_with(shim)) { continue }
-    rest = @outcomes(shims, on_sale, at + 1, taken + [number])
-    for ((unsolved, bought, disturbed), scrap) in rest {
+    for rest in @outcomes(shims, on_sale, at + 1, taken + [number]) {
+      (unsolved, bought, disturbed) = rest.score
       outcomes.push(
         if number != at {
-          ((unsolved, bought, disturbed + 1), scrap)
+          Outcome { ..rest, score: (unsolved, bought, disturbed + 1) }
         } else if valve.is_good() {
-          ((unsolved, bought, disturbed), scrap)
+          rest
         } else {
-          ((unsolved + 1, bought, disturbed), if valve.is_scrap { scrap + 1 } else { scrap })
+          scrap_left = rest.scrap_left + if valve.is_scrap { 1 } else { 0 }
+          Outcome { score: (unsolved + 1, bought, disturbed), scrap_left }
         }
       )
     }
   }
 
   if on_sale.any(shim => valve.is_good_with(shim)) {
-    for ((unsolved, bought, disturbed), scrap) in @outcomes(shims, on_sale, at + 1, taken) {
-      outcomes.push(((unsolved, bought + 1, disturbed + 1), scrap))
+    for rest in @outcomes(shims, on_sale, at + 1, taken) {
+      (unsolved, bought, disturbed) = rest.score
+      outcomes.push(Outcome { ..rest, score: (unsolved, bought + 1, disturbed + 1) })
     }
   }
 
@@ -166,11 +178,13 @@ fn Garage.gain_with(self, at: Size, valve: ModelValve) -> Tally {
 
 // The most that any reading inside a valve's gap gains, and the width of the widest that gains it.
 // That's 0 if the gauges give no range.
-pub fn Garage.best_reading(self, at: Size) -> (Tally, Int) {
-  var best = (no_gain, 0)
+pub fn Garage.best_reading(self, at: Size) -> Reading {
+  var best = Reading { gain: no_gain, width: 0 }
   edges = @edges(at)
   for index, high in edges {
-    for low in edges[..index] { best = max(best, (@gain_if(at, low, high), high - low)) }
+    for low in edges[..index] {
+      best = max(best, Reading { gain: @gain_if(at, low, high), width: high - low })
+    }
   }
 
   best
@@ -182,7 +196,7 @@ pub fn Garage.scrap_left_by_readings(self, at: Size, low: Int, high: Int) -> Lis
   var counts = List<Int>()
   for index, to in edges {
     for from in edges[..index] {
-      counts.push(@with_valve(at, @valves[at].reading(from, to)).best_outcome().1)
+      counts.push(@with_valve(at, @valves[at].reading(from, to)).best_outcome().scrap_left)
     }
   }
 
@@ -198,7 +212,10 @@ pub fn Garage.scrap_left_by_thicknesses(self, at: Size, low: Int, high: Int) -> 
     valve = ModelValve { ..@valves[at], shim: own }
     suited =
       shims.map(shim => valve.is_good_with(shim)) + @valves.map(other => other.is_good_with(own))
-    if suited != suited_before { counts.push(@with_valve(at, valve).best_outcome().1) }
+    if suited != suited_before {
+      counts.push(@with_valve(at, valve).best_outcome().scrap_left)
+    }
+
     suited_before = suited
   }
 

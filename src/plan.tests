@@ -1,4 +1,5 @@
 import ./garages
+import ./model { Outcome }
 import ./model_sheet { job_for }
 import ./samples { job_of, measured, scrapped, unread }
 import ./shop { NewShim }
@@ -111,7 +112,8 @@ test "no plan that ties in the model takes out more scrap" {
     }
 
     Score { unsolved, purchases, disturbed } = plan.score()
-    expect ((unsolved, purchases, disturbed), left_in) == garage.best_outcome()
+    expect Outcome { score: (unsolved, purchases, disturbed), scrap_left: left_in }
+      == garage.best_outcome()
   }
 }
 

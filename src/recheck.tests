@@ -1,5 +1,5 @@
 import ./garages
-import ./model { Garage, no_gain }
+import ./model { Garage, Reading, no_gain }
 import ./model_sheet { job_for, nanometers }
 import ./samples { job_of, measured, scrapped }
 
@@ -26,7 +26,7 @@ fn compare_with_model(garage: Garage) -> Size {
   plan = Plan(job_for(garage))
   var chance_count = 0
   for at in 0..garage.valves.size {
-    (best, widest) = garage.best_reading(at)
+    Reading { gain: best, width: widest } = garage.best_reading(at)
     chance = best_chance(plan, at) else {
       expect best == no_gain
       continue

@@ -1,6 +1,6 @@
 import random
 import ./garages
-import ./model { Garage, Tally, hundredth, no_gain }
+import ./model { Garage, Reading, Tally, hundredth, no_gain }
 import ./model_sheet { job_for, nanometers }
 import ./sheet
 
@@ -365,7 +365,7 @@ test "only a gap that's too rough for the shop is measured closely, unless it ha
       expect is_asked
         == (is_unsolved_and_pulled(printed, at)
           and garage.is_too_rough(at)
-          and garage.best_reading(at).0 == no_gain)
+          and garage.best_reading(at).gain == no_gain)
       if is_asked { asked_count += 1 }
     }
   }
@@ -389,7 +389,7 @@ test "each printed range gives the printed gain in the model, though inches are 
     garage = garages.mixed_garage(u64(seed), 1 + seed % 4)
     printed = write(Plan(job_for(garage)))
     for at in 0..garage.valves.size {
-      (best, widest) = garage.best_reading(at)
+      Reading { gain: best, width: widest } = garage.best_reading(at)
       lines = printed.lines().filter_map(line => line.strip_prefix("  v{at}: a reading within "))
       expect lines.size == if best > no_gain { 1 } else { 0 }
       (range, promise) = (lines.first() else continue).cut(' ')
@@ -458,7 +458,7 @@ data Risks { sure: Int = 0, possible: Int = 0, safe: Int = 0 }
 // Checks the warning on each line of one list that names a gain.
 fn Risks.check(edit self, garage: Garage, title: Str, scrap_left: fn(Size, Int, Int) -> List<Int>) {
   printed = write(Plan(job_for(garage)))
-  left_now = garage.best_outcome().1
+  left_now = garage.best_outcome().scrap_left
   for at in 0..garage.valves.size {
     line = line_for(printed, title, at) else continue
     if not line.contains(" would ") { continue }

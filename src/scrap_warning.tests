@@ -9,7 +9,7 @@ test "it agrees with trying every reading in the model" {
   set_time_limit(120s)
   var found_count = 0
   for garage in garages.risky_garages(1000, is_first_unread: false) {
-    (plan, left_now) = (Plan(job_for(garage)), garage.best_outcome().1)
+    (plan, left_now) = (Plan(job_for(garage)), garage.best_outcome().scrap_left)
     for at, valve in garage.valves {
       gap = valve.gap()
       if gap.low >= gap.high { continue }
@@ -28,7 +28,7 @@ test "it agrees with trying every thickness in the model" {
   var found_count = 0
   for garage in garages.risky_garages(1000, is_first_unread: true) {
     if not garage.valves[0].is_good() { continue }
-    (plan, left_now) = (Plan(job_for(garage)), garage.best_outcome().1)
+    (plan, left_now) = (Plan(job_for(garage)), garage.best_outcome().scrap_left)
     for low in 255 * hundredth..285 * hundredth by 3 * hundredth {
       high = low + 3 * hundredth
       expected = garage.scrap_left_by_thicknesses(0, low, high).any(count => count > left_now)
