@@ -46,6 +46,11 @@ pub fn ModelValve.reading(self, low: Int, high: Int) -> ModelValve {
   ModelValve { ..self, go: Range { low, high: low }, no_go: Range { low: high, high } }
 }
 
+// The same valve, after its unread shim has turned out to be exactly this thick.
+fn ModelValve.read_as(self, thickness: Int) -> ModelValve {
+  ModelValve { ..self, shim: Range { low: thickness, high: thickness } }
+}
+
 fn ModelValve.permits(self, gap: Int) -> Bool { @clearance.low <= gap <= @clearance.high }
 
 pub fn ModelValve.is_good(self) -> Bool {
@@ -84,9 +89,12 @@ fn Garage.on_sale(self) -> List<Range> {
   shims
 }
 
+// Every shim that could go in some valve, whether it's in the garage or on sale.
+fn Garage.usable_shims(self) -> List<Range> { @shims().filter_map(shim => shim) + @on_sale() }
+
 // Whether the shop would have a safe size, if a valve's unread shim was exactly this thick.
 pub fn Garage.has_size_if_read(self, at: Size, thickness: Int) -> Bool {
-  valve = ModelValve { ..@valves[at], shim: Range { low: thickness, high: thickness } }
+  valve = @valves[at].read_as(thickness)
   @on_sale().any(shim => valve.is_good_with(shim))
 }
 
@@ -159,7 +167,7 @@ pub fn Garage.gain_if(self, at: Size, low: Int, high: Int) -> Tally {
 
 // What it would gain if a valve's unread shim turned out to be exactly this thick.
 pub fn Garage.gain_if_read(self, at: Size, thickness: Int) -> Tally {
-  @gain_with(at, ModelValve { ..@valves[at], shim: Range { low: thickness, high: thickness } })
+  @gain_with(at, @valves[at].read_as(thickness))
 }
 
 pub fn Garage.with_valve(self, at: Size, valve: ModelValve) -> Garage {
@@ -203,30 +211,11 @@ pub fn Garage.scrap_left_by_readings(self, at: Size, low: Int, high: Int) -> Lis
   counts
 }
 
-// The same for every exact thickness of a valve's unread shim, from `low` to `high`.
-pub fn Garage.scrap_left_by_thicknesses(self, at: Size, low: Int, high: Int) -> List<Int> {
-  shims = @shims().filter_map(shim => shim) + @on_sale()
-  var counts = List<Int>(), suited_before = List<Bool>()
-  for thickness in low..=high by grain / 10 {
-    own = Range { low: thickness, high: thickness }
-    valve = ModelValve { ..@valves[at], shim: own }
-    suited =
-      shims.map(shim => valve.is_good_with(shim)) + @valves.map(other => other.is_good_with(own))
-    if suited != suited_before {
-      counts.push(@with_valve(at, valve).best_outcome().scrap_left)
-    }
-
-    suited_before = suited
-  }
-
-  counts
-}
-
 // The ends of a valve's gap, and each width between them at which anything starts or stops suiting
 // it. They're found by walking across the gap, a grain at a time.
 fn Garage.edges(self, at: Size) -> List<Int> {
   gap = @valves[at].gap()
-  shims = @shims().filter_map(shim => shim) + @on_sale()
+  shims = @usable_shims()
   var edges = List<Int>(), suited_before = List<Bool>()
   for width in gap.low..gap.high by grain {
     valve = @valves[at].reading(width, width + grain)
@@ -238,26 +227,51 @@ fn Garage.edges(self, at: Size) -> List<Int> {
   edges + [gap.high]
 }
 
-// The most that any exact thickness of a valve's unread shim gains, and the ends of each range that
-// gains it. It walks over all that a drawn valve could use, by half a grain so as to see the space
-// between two ranges, and plans again wherever anything starts or stops suiting a valve.
-pub fn Garage.best_thicknesses(self, at: Size) -> (Tally, List<(Int, Int)>) {
-  shims = @shims().filter_map(shim => shim) + @on_sale()
-  var stretches = List<(Tally, Int, Int)>(), suited_before = List<Bool>()
-  for thickness in 235 * hundredth..305 * hundredth by grain / 2 {
-    own = Range { low: thickness, high: thickness }
-    valve = ModelValve { ..@valves[at], shim: own }
-    suited =
-      shims.map(shim => valve.is_good_with(shim)) + @valves.map(other => other.is_good_with(own))
-    if suited != suited_before {
-      gain = @gain_with(at, valve)
-      if stretches.last()?.0 != gain { stretches.push((gain, thickness, thickness)) }
-    }
+// How many scrap shims the plan leaves in, for every exact thickness of a valve's unread shim from
+// `low` to `high`.
+pub fn Garage.scrap_left_by_thicknesses(self, at: Size, low: Int, high: Int) -> List<Int> {
+  @stretches(at, low, high).map(stretch => {
+    @with_valve(at, @valves[at].read_as(stretch.low)).best_outcome().scrap_left
+  })
+}
 
-    stretches[stretches.size - 1].2 = thickness
+// The most that any exact thickness of a valve's unread shim gains, and the ends of each range that
+// gains it. It tries all that a drawn valve could use.
+pub fn Garage.best_thicknesses(self, at: Size) -> (Tally, List<(Int, Int)>) {
+  stretches = @stretches(at, 235 * hundredth, 305 * hundredth)
+  gains = stretches.map(stretch => @gain_if_read(at, stretch.low))
+  best = gains.max() else panic("some thickness was tried")
+  var ranges = List<(Int, Int)>()
+  for index, stretch in stretches {
+    if gains[index] != best { continue }
+    if gains.get(index - 1) == best and ranges.pop() is some((low, _)) {
+      ranges.push((low, stretch.high))
+    } else {
+      ranges.push((stretch.low, stretch.high))
+    }
+  }
+
+  (best, ranges)
+}
+
+// Cuts the thicknesses of a valve's unread shim, from `low` to `high`, wherever anything starts or
+// stops suiting a valve. So one plan does for each stretch.
+//
+// That only happens at a whole grain, so the walk stops at each one, and halfway to the next so as
+// to see the space between two ranges. It also stops at `low` and `high`, which needn't be whole
+// grains if they were rounded to inches.
+fn Garage.stretches(self, at: Size, low: Int, high: Int) -> List<Range> {
+  (shims, step) = (@usable_shims(), grain / 2)
+  var stretches = List<Range>(), suited_before = List<Bool>()
+  for count in low / step..=high.ceil_div(step) {
+    thickness = (count * step).clamp(low, high)
+    valve = @valves[at].read_as(thickness)
+    suited = shims.map(shim => valve.is_good_with(shim))
+      + @valves.map(other => other.is_good_with(valve.shim))
+    if suited != suited_before { stretches.push(Range { low: thickness, high: thickness }) }
+    stretches[stretches.size - 1].high = thickness
     suited_before = suited
   }
 
-  best = stretches.map(stretch => stretch.0).max() else panic("some thickness was tried")
-  (best, stretches.filter(stretch => stretch.0 == best).map(((_, low, high)) => (low, high)))
+  stretches
 }
