@@ -2,6 +2,17 @@
 import random
 import ./model { Garage, ModelValve, Range, ShopLine, Spare, grain, hundredth, thou }
 
+pub type Kind = plain | mixed | partly_read | worn
+
+pub fn garage_of(kind: Kind, seed: u64, valve_count: Size) -> Garage {
+  match kind {
+    :plain => random_garage(seed, valve_count)
+    :mixed => mixed_garage(seed, valve_count)
+    :partly_read => partly_read_garage(seed, valve_count)
+    :worn => worn_garage(seed, valve_count)
+  }
+}
+
 fn hundredths_range(low: Int, high: Int) -> Range {
   Range { low: low * hundredth, high: high * hundredth }
 }

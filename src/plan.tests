@@ -1,4 +1,4 @@
-import ./garages
+import ./garages { Kind }
 import ./model { Outcome }
 import ./model_sheet { job_for }
 import ./samples { job_of, measured, scrapped, unread }
@@ -69,32 +69,16 @@ test "the check sees a shim that's in two valves" {
 }
 
 test "no plan that the model tries is better, and its best is as good" {
-  for seed in 0..1500 {
-    garage = garages.random_garage(u64(seed), seed % 7)
-    Score { unsolved, purchases, disturbed } = Plan(job_for(garage)).score()
-    expect (unsolved, purchases, disturbed) == garage.best_score()
-  }
-}
+  (kind, seed_count, fewest_valves) = each(
+    (Kind.plain, 1500, 0),
+    (Kind.mixed, 1000, 1),
+    (Kind.partly_read, 1000, 1),
+    (Kind.worn, 1000, 1),
+  )
 
-test "the model agrees for inches, counted spares and several shop lines too" {
-  for seed in 0..1000 {
-    garage = garages.mixed_garage(u64(seed), 1 + seed % 6)
-    Score { unsolved, purchases, disturbed } = Plan(job_for(garage)).score()
-    expect (unsolved, purchases, disturbed) == garage.best_score()
-  }
-}
-
-test "the model agrees when some shims are unread" {
-  for seed in 0..1000 {
-    garage = garages.partly_read_garage(u64(seed), 1 + seed % 6)
-    Score { unsolved, purchases, disturbed } = Plan(job_for(garage)).score()
-    expect (unsolved, purchases, disturbed) == garage.best_score()
-  }
-}
-
-test "the model agrees when some shims are scrap" {
-  for seed in 0..1000 {
-    garage = garages.worn_garage(u64(seed), 1 + seed % 6)
+  for seed in 0..seed_count {
+    // A garage has up to six valves.
+    garage = garages.garage_of(kind, u64(seed), fewest_valves + seed % (7 - fewest_valves))
     Score { unsolved, purchases, disturbed } = Plan(job_for(garage)).score()
     expect (unsolved, purchases, disturbed) == garage.best_score()
   }

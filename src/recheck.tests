@@ -1,4 +1,4 @@
-import ./garages
+import ./garages { Kind }
 import ./model { Garage, Reading, no_gain }
 import ./model_sheet { job_for, nanometers }
 import ./samples { job_of, measured, scrapped }
@@ -45,37 +45,13 @@ fn compare_with_model(garage: Garage) -> Size {
 }
 
 test "it agrees with trying every closer reading in the model" {
+  (kind, too_few_chances) =
+    each((Kind.plain, 100), (Kind.mixed, 400), (Kind.partly_read, 200), (Kind.worn, 200))
+
   var chance_count = 0
   for seed in 0..500 {
-    chance_count += compare_with_model(garages.random_garage(u64(seed), 1 + seed % 4))
+    chance_count += compare_with_model(garages.garage_of(kind, u64(seed), 1 + seed % 4))
   }
 
-  expect chance_count > 100
-}
-
-test "it agrees with the model for inches, inexact gauges and several shop lines with `within`" {
-  var chance_count = 0
-  for seed in 0..500 {
-    chance_count += compare_with_model(garages.mixed_garage(u64(seed), 1 + seed % 4))
-  }
-
-  expect chance_count > 400
-}
-
-test "it agrees with the model when some shims are unread" {
-  var chance_count = 0
-  for seed in 0..500 {
-    chance_count += compare_with_model(garages.partly_read_garage(u64(seed), 1 + seed % 4))
-  }
-
-  expect chance_count > 200
-}
-
-test "it agrees with the model when some shims are scrap" {
-  var chance_count = 0
-  for seed in 0..500 {
-    chance_count += compare_with_model(garages.worn_garage(u64(seed), 1 + seed % 4))
-  }
-
-  expect chance_count > 200
+  expect chance_count > too_few_chances
 }
