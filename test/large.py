@@ -31,8 +31,25 @@ USUAL_SHOP = [("2-4mm", "0.05mm", None)]
 Valve = namedtuple("Valve", "kind shim go no_go is_scrap", defaults=[False])
 Sheet = namedtuple("Sheet", "valves spares shop")
 
-# How often each kind of case came up.
-seen = Counter()
+# What a plan comes to. The lower one is better, and they compare by their fields, in order.
+Outcome = namedtuple("Outcome", "unsolved purchases swaps scrap_left")
+
+# Each of these has to come up often, or the checks of it would show little.
+CASES = [
+    "a named grade",
+    "an x2 that ran out",
+    "an unsolved valve",
+    "a scrap shim taken out",
+    "a scrap shim left in",
+    "a warning that came true",
+    "a closer reading",
+    "a change",
+    "a change either way",
+    "a thickness",
+]
+
+# How often each has come up so far.
+seen = dict.fromkeys(CASES, 0)
 
 
 @cache
@@ -82,7 +99,7 @@ def hard_sheet(seed, valve_count, spare_count):
     spares = []
     for _ in range(spare_count):
         shims = [random_shim(rng) for _ in range(3)]
-        shim = max(shims, key=lambda shim: sum(is_good(v, ends(shim)) for v in valves.values()))
+        shim = max(shims, key=lambda shim: sum(accepts(v, ends(shim)) for v in valves.values()))
         spares.append((shim, rng.choice([0, 1, 2, 2, 2, 3, valve_count + 1])))
     return Sheet(valves, spares, rng.sample(SHOP_LINES, rng.randint(1, 3)))
 
@@ -148,16 +165,19 @@ def on_sale(sheet):
             size += ends(step)[0]
 
 
-def gap_after(valve, fitted=None):
-    """The tightest and loosest gaps with a shim in this range, or with the valve's own."""
+def gap_now(valve):
+    """The tightest and loosest that the gap could be, or None if the gauges give no range."""
     if not valve.go or not valve.no_go or ends(valve.go)[0] >= ends(valve.no_go)[1]:
         return None
-    low, high = ends(valve.go)[0], ends(valve.no_go)[1]
-    if fitted and valve.shim == "?":
+    return ends(valve.go)[0], ends(valve.no_go)[1]
+
+
+def gap_with(valve, fitted):
+    """The same with another shim in this range. It's also None if the valve's own is unread."""
+    gap = gap_now(valve)
+    if gap is None or valve.shim == "?":
         return None
-    if fitted:
-        low, high = low + ends(valve.shim)[0] - fitted[1], high + ends(valve.shim)[1] - fitted[0]
-    return low, high
+    return gap[0] + ends(valve.shim)[0] - fitted[1], gap[1] + ends(valve.shim)[1] - fitted[0]
 
 
 def covers(outer, inner):
@@ -165,10 +185,13 @@ def covers(outer, inner):
 
 
 @cache
-def is_good(valve, fitted=None):
-    if valve.is_scrap and not fitted:
-        return False
-    return covers(ends(CLEARANCES[valve.kind]), gap_after(valve, fitted))
+def can_be_left_alone(valve):
+    return not valve.is_scrap and covers(ends(CLEARANCES[valve.kind]), gap_now(valve))
+
+
+@cache
+def accepts(valve, fitted):
+    return covers(ends(CLEARANCES[valve.kind]), gap_with(valve, fitted))
 
 
 def least_cost(costs):
@@ -199,21 +222,25 @@ def least_cost(costs):
 
 
 def best_outcome(sheet):
-    """The fewest unsolved valves, then purchases, then swaps, then scrap shims left in. Every spare
-    is laid out."""
+    """The lowest outcome that any plan has. Every spare is laid out."""
     swap, purchase, unsolved = 10**6, 10**12, 10**18
     shims = [v.shim != "?" and not v.is_scrap and ends(v.shim) for v in sheet.valves.values()]
     shims += [ends(shim) for shim, count in sheet.spares for _ in range(count)]
     new_shims = [(size - error, size + error) for size, error in on_sale(sheet)]
     costs = []
     for at, valve in enumerate(sheet.valves.values()):
-        row = {number: swap for number, shim in enumerate(shims) if shim and is_good(valve, shim)}
-        row[at] = 0 if is_good(valve) else unsolved + valve.is_scrap
-        if any(is_good(valve, shim) for shim in new_shims):
+        row = {number: swap for number, shim in enumerate(shims) if shim and accepts(valve, shim)}
+        row[at] = 0 if can_be_left_alone(valve) else unsolved + valve.is_scrap
+        if any(accepts(valve, shim) for shim in new_shims):
             row["shop", at] = purchase + swap
         costs.append(row)
     total = least_cost(costs)
-    return total // unsolved, total % unsolved // purchase, total % purchase // swap, total % swap
+    return Outcome(
+        unsolved=total // unsolved,
+        purchases=total % unsolved // purchase,
+        swaps=total % purchase // swap,
+        scrap_left=total % swap,
+    )
 
 
 def bought_range(sheet, label):
@@ -237,8 +264,8 @@ def carry_out(sheet, printed):
     kept = re.findall(r"\w+", "".join(re.findall(r"Leave alone: (.*)", printed)))
     unsolved = re.findall(r"^  (\w+): ", section(printed, "NOT SOLVED"), re.MULTILINE)
     assert sorted([row[0] for row in swaps] + kept + unsolved) == sorted(sheet.valves)
-    assert all(is_good(sheet.valves[name]) for name in kept)
-    assert not any(is_good(sheet.valves[name]) for name in unsolved)
+    assert all(can_be_left_alone(sheet.valves[name]) for name in kept)
+    assert not any(can_be_left_alone(sheet.valves[name]) for name in unsolved)
 
     # The bench has the spares, the shopping list and every shim that's taken out and isn't scrap.
     sound = [name for name, *_ in swaps if not sheet.valves[name].is_scrap]
@@ -256,9 +283,9 @@ def carry_out(sheet, printed):
         assert bench[source, label] > 0, f"{name} gets a shim that isn't on the bench"
         bench[source, label] -= 1
         fitted = bought_range(sheet, label) if source == "shop" else ends(label)
-        assert is_good(valve, fitted), f"{name} is out"
-        assert covers(ends(now), gap_after(valve)), f"{name}'s gap now is understated"
-        assert covers(ends(after), gap_after(valve, fitted)), f"{name}'s gap after is understated"
+        assert accepts(valve, fitted), f"{name} is out"
+        assert covers(ends(now), gap_now(valve)), f"{name}'s gap now is understated"
+        assert covers(ends(after), gap_with(valve, fitted)), f"{name}'s gap after is understated"
 
     assert not any(count for (source, _), count in bench.items() if source == "shop")
 
@@ -273,7 +300,7 @@ def carry_out(sheet, printed):
     left_in = re.findall(r"^  (\w+): .*\. The shim in it is scrap$", printed, re.MULTILINE)
     assert left_in == [name for name in unsolved if sheet.valves[name].is_scrap]
     seen["a scrap shim left in"] += bool(left_in)
-    return *score, len(left_in)
+    return Outcome(*score, scrap_left=len(left_in))
 
 
 def check_promise(sheet, outcome, name, valve, promise):
@@ -284,18 +311,22 @@ def check_promise(sheet, outcome, name, valve, promise):
     wordings = ["solve {} more valve", "save {} purchase", "save {} swap"]
     gains = (words.format(a - b) for words, a, b in zip(wordings, outcome, later) if a != b)
     assert next(gains, None) == gain, f"{name} wouldn't {gain}"
-    assert warning or later[3] <= outcome[3], f"{name} would leave more scrap in"
-    seen["a warning that came true"] += later[3] > outcome[3]
+    assert warning or later.scrap_left <= outcome.scrap_left, f"{name} would leave more scrap in"
+    seen["a warning that came true"] += later.scrap_left > outcome.scrap_left
+
+
+def is_unread_and_unsolved(valve):
+    return valve.shim == "?" and not can_be_left_alone(valve)
 
 
 def is_too_wide_to_pull(valve):
-    gap, (low, high) = gap_after(valve), ends(CLEARANCES[valve.kind])
+    gap, (low, high) = gap_now(valve), ends(CLEARANCES[valve.kind])
     return valve.shim == "?" and gap is not None and gap[1] - gap[0] > high - low
 
 
 def is_too_rough_for_shop(sheet, valve):
-    gap, (low, high) = gap_after(valve), ends(CLEARANCES[valve.kind])
-    if valve.shim != "?" or gap is None or is_good(valve):
+    gap, (low, high) = gap_now(valve), ends(CLEARANCES[valve.kind])
+    if gap is None or not is_unread_and_unsolved(valve):
         return False
     width = (high - low) - (gap[1] - gap[0])
     lines = sheet.shop or USUAL_SHOP
@@ -315,13 +346,13 @@ def measure_again(sheet, printed, outcome):
         promise = re.fullmatch(r"a reading within (\S+)-(\S+)(mm|in) would (.+)", line)
         if not promise:
             is_rough = is_too_rough_for_shop(sheet, valve)
-            assert (name in advice) == (gap_after(valve) is None or is_rough)
+            assert (name in advice) == (gap_now(valve) is None or is_rough)
             assert line.startswith("measure it as closely as you can") == is_rough
             continue
 
         low, high, unit, gain = promise.groups()
         remeasured = valve._replace(go=low + unit, no_go=high + unit)
-        assert covers(gap_after(valve), gap_after(remeasured))
+        assert covers(gap_now(valve), gap_now(remeasured))
         check_promise(sheet, outcome, name, remeasured, gain)
         seen["a closer reading"] += 1
 
@@ -331,18 +362,18 @@ def pull_and_read(sheet, printed, outcome):
     listing = section(printed, "Pull and read")
     advice = dict(re.findall(r"^  (\w+): (.*)", listing, re.MULTILINE))
     assert bool(listing) == any(valve.shim == "?" for valve in sheet.valves.values())
-    is_unknown = any(valve.shim == "?" and not is_good(valve) for valve in sheet.valves.values())
+    is_unknown = any(map(is_unread_and_unsolved, sheet.valves.values()))
     assert ("Not final: read" in printed) == bool(advice)
     assert ("Not final: measure" in printed) == (is_unknown and not advice)
     for name, valve in sheet.valves.items():
-        if valve.shim != "?" or gap_after(valve) is None or is_too_wide_to_pull(valve):
+        if valve.shim != "?" or gap_now(valve) is None or is_too_wide_to_pull(valve):
             assert name not in advice
-        elif not is_good(valve):
+        elif not can_be_left_alone(valve):
             parts = advice[name].removeprefix("it needs a shim that's ").split(" or ")
             for changes, way in map(str.split, parts):
                 for change in ends(changes):
                     fitted = 3 + {"thicker": change, "thinner": -change}[way]
-                    assert is_good(valve._replace(shim="3mm"), (fitted, fitted)), f"{name} is out"
+                    assert accepts(valve._replace(shim="3mm"), (fitted, fitted)), f"{name} is out"
             seen["a change" if len(parts) == 1 else "a change either way"] += 1
         elif name in advice:
             ranges, gain = re.fullmatch(r"a shim of (.+) would (.+)", advice[name]).groups()
@@ -360,7 +391,7 @@ def check_engine(sheet, max_seconds=None):
     assert result.stdout, result
     outcome = carry_out(sheet, result.stdout)
     assert outcome == best_outcome(sheet), sheet_text(sheet)
-    assert result.returncode == (1 if outcome[0] else 0), result
+    assert result.returncode == (1 if outcome.unsolved else 0), result
 
     # This solves the sheet again for each reading, which is too slow for the largest.
     if len(sheet.valves) <= 16:
@@ -369,35 +400,61 @@ def check_engine(sheet, max_seconds=None):
     return result.returncode
 
 
-for seed in range(20):
-    assert check_engine(easy_sheet(seed, valve_count=16, spare_count=seed % 5)) == 0
-assert check_engine(easy_sheet(seed=0, valve_count=64, spare_count=500)) == 0
-assert check_engine(easy_sheet(seed=0, valve_count=256, spare_count=10)) == 0
+def check_solvable_engines():
+    for seed in range(20):
+        assert check_engine(easy_sheet(seed, valve_count=16, spare_count=seed % 5)) == 0
+    assert check_engine(easy_sheet(seed=0, valve_count=64, spare_count=500)) == 0
+    assert check_engine(easy_sheet(seed=0, valve_count=256, spare_count=10)) == 0
 
-for seed in range(120):
-    check_engine(hard_sheet(seed, valve_count=[2, 4, 8, 16][seed % 4], spare_count=seed % 7))
-check_engine(hard_sheet(seed=0, valve_count=64, spare_count=20))
-check_engine(hard_sheet(seed=1, valve_count=200, spare_count=5))
 
-for seed in range(60):
-    check_engine(half_read(hard_sheet(seed, [4, 8, 16][seed % 3], spare_count=seed % 7)))
-check_engine(half_read(easy_sheet(seed=0, valve_count=32, spare_count=100)), max_seconds=2)
-check_engine(crowded_sheet(), max_seconds=2)
+def check_hard_engines():
+    for seed in range(120):
+        check_engine(hard_sheet(seed, valve_count=[2, 4, 8, 16][seed % 4], spare_count=seed % 7))
+    check_engine(hard_sheet(seed=0, valve_count=64, spare_count=20))
+    check_engine(hard_sheet(seed=1, valve_count=200, spare_count=5))
 
-for seed in range(60):
-    sheet = worn(hard_sheet(seed, [4, 8, 16][seed % 3], spare_count=seed % 7))
-    check_engine(half_read(sheet) if seed % 2 else sheet)
-check_engine(worn(hard_sheet(seed=1, valve_count=200, spare_count=5)))
-check_engine(worn(half_read(easy_sheet(seed=0, valve_count=32, spare_count=100))), max_seconds=2)
-check_engine(worn(crowded_sheet()), max_seconds=2)
 
-for seed in range(12):
-    sheet = half_read(hard_sheet(seed, [8, 16][seed % 2], spare_count=seed % 7))
-    check_engine(with_scrap_at_stake(worn(sheet)))
-check_engine(with_scrap_at_stake(worn(hard_sheet(seed=1, valve_count=200, spare_count=5))))
-check_engine(with_scrap_at_stake(worn(crowded_sheet())), max_seconds=2)
-assert len(seen) == 10 and min(seen.values()) >= 10, seen
+def check_unread_shims():
+    for seed in range(60):
+        check_engine(half_read(hard_sheet(seed, [4, 8, 16][seed % 3], spare_count=seed % 7)))
+    check_engine(half_read(easy_sheet(seed=0, valve_count=32, spare_count=100)), max_seconds=2)
+    check_engine(crowded_sheet(), max_seconds=2)
 
-too_many = run("clearance c 1-2mm\n" + "".join(f"valve {n} c shim 1mm\n" for n in range(65_535)))
-assert (too_many.returncode, too_many.stdout) == (2, ""), too_many
-assert "more than 65,534 valves" in too_many.stderr
+
+def check_scrap_shims():
+    for seed in range(60):
+        sheet = worn(hard_sheet(seed, [4, 8, 16][seed % 3], spare_count=seed % 7))
+        check_engine(half_read(sheet) if seed % 2 else sheet)
+    check_engine(worn(hard_sheet(seed=1, valve_count=200, spare_count=5)))
+    sheet = worn(half_read(easy_sheet(seed=0, valve_count=32, spare_count=100)))
+    check_engine(sheet, max_seconds=2)
+    check_engine(worn(crowded_sheet()), max_seconds=2)
+
+
+def check_scrap_warnings():
+    for seed in range(12):
+        sheet = half_read(hard_sheet(seed, [8, 16][seed % 2], spare_count=seed % 7))
+        check_engine(with_scrap_at_stake(worn(sheet)))
+    check_engine(with_scrap_at_stake(worn(hard_sheet(seed=1, valve_count=200, spare_count=5))))
+    check_engine(with_scrap_at_stake(worn(crowded_sheet())), max_seconds=2)
+
+
+def check_too_many_valves():
+    valves = "".join(f"valve {n} c shim 1mm\n" for n in range(65_535))
+    too_many = run("clearance c 1-2mm\n" + valves)
+    assert (too_many.returncode, too_many.stdout) == (2, ""), too_many
+    assert "more than 65,534 valves" in too_many.stderr
+
+
+def check_every_case_came_up():
+    rare = {case: count for case, count in seen.items() if count < 10}
+    assert not rare, rare
+
+
+check_solvable_engines()
+check_hard_engines()
+check_unread_shims()
+check_scrap_shims()
+check_scrap_warnings()
+check_too_many_valves()
+check_every_case_came_up()
