@@ -243,6 +243,12 @@ fn some_menu_leaves_more(
     // A valve takes only one choice, so a single plan can try all the new menus at once. It's the
     // best plan for each one that has its choice, or one that's as good.
     joined[at] = Set.of(untried.flat_map(new_menu => new_menu)).keys()
+
+    // No choice is lost in joining them. Without this step, the proof below takes a long search.
+    prove every new_menu in untried {
+      every choice in new_menu { joined[at].has(choice) }
+    }
+
     choices = best_from(plan.job, joined)
     if left_in(plan.job, choices) > left_in(plan.job, plan.choices) { return true }
     settled = Set.of(joined[at].filter(choice => is_as_good(choices, at, choice)))
