@@ -141,8 +141,6 @@ pub fn hopes_for(job: Job, at: Size) -> List<Hope> {
   }
 
   for line, sizes in job.shop {
-    invariant every shim in 0..job.shim_count() { foresees(job, at, hopes, :reuse(shim)) }
-
     // One hope stands for every size on its line.
     invariant every shim: NewShim {
       if shop.is_sold(job.shop[..line], shim) { foresees(job, at, hopes, :buy(shim)) }

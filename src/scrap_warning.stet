@@ -68,6 +68,8 @@ pub fn some_reading_leaves_more(plan: Plan, at: Size, range: Span) -> Bool {
   var later = copy plan.job, new_menus = List<List<Choice>>()
   for index, reading in readings {
     invariant new_menus.size == index
+
+    // Each menu is the one that the valve would have after its reading.
     invariant every done in 0..index {
       is_menu_after(plan.job, at, readings[done], new_menus[done])
     }

@@ -398,6 +398,7 @@ proof fn thickness_is_stood_for(
   require are_menus(tried, menus), is_menu_if_read(job, at, own, new_menu)
   claim stands_for(menus, at, new_menu, later)
 
+  // The other valves only gain the choice of taking the shim, and both thicknesses suit the same.
   findings.read_shim_adds_choices(job, at, later.job)
   read_valve_choices(job, at, thinnest(later.job, at), later.job)
   prove every valve in 0..job.valves.size {

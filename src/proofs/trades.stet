@@ -201,7 +201,6 @@ proof fn trade_is_accounted_for(
     }
   } by {
     later_trade_works(plan.job, trade, later)
-    prove could_work(plan.job, trade, later.choices[trade.donor])
     if gain(plan.score(), later.score()) >= prospect.gain {
       prove every like in refills {
         if is_like(like, later.choices[trade.donor]) {
